@@ -1,0 +1,128 @@
+// Whole numbers of any size. Most of a recipe's numbers fit in an Int, and those don't allocate.
+import big
+
+// A number is `large` only if it doesn't fit in an Int, so `==` compares values.
+pub type Number = small(Int) | large(Large)
+
+pub type Large = big.Integer where it.to_int() is none
+
+pub const zero: Number = :small(0)
+pub const one: Number = :small(1)
+
+pub fn Number.new(n: Int) -> Number { :small(n) }
+
+fn narrowed(take n: big.Integer) -> Number {
+  if n.to_int() is some(small) { :small(small) } else { :large(n) }
+}
+
+fn Number.widened(self) -> big.Integer {
+  match self {
+    :small(n) => big.Integer.from_int(n)
+    :large(n) => n
+  }
+}
+
+pub fn Number.parse(digits: Str, radix: Int) -> Number? {
+  require 2 <= radix <= 36
+
+  narrowed(try big.Integer.parse_radix(digits, radix, digits.size))
+}
+
+pub Number is Shown {
+  fn text(self) -> Text { @widened().decimal() }
+}
+
+pub fn Number.to_int(self) -> Int? {
+  if self is :small(n) { n } else { none }
+}
+
+// Returns how many bits the number takes without its sign, which is 0 for zero.
+pub fn Number.bit_length(self) -> Int {
+  match self {
+    :small(n) => if n == Int.min_value() { 64 } else { n.abs().bit_width() }
+    :large(n) => n.magnitude.bit_length()
+  }
+}
+
+pub fn Number.is_zero(self) -> Bool { self is :small(0) }
+
+pub fn Number.is_negative(self) -> Bool { @is_below(zero) }
+
+pub fn Number.is_positive(self) -> Bool { zero.is_below(self) }
+
+pub fn Number.is_below(self, other: Number) -> Bool {
+  match (self, other) {
+    (:small(a), :small(b)) => a < b
+    (:small(_), :large(b)) => not b.negative
+    (:large(a), :small(_)) => a.negative
+    (:large(a), :large(b)) => a.compare(b) < 0
+  }
+}
+
+pub fn Number.min(self, other: Number) -> Number {
+  if other.is_below(self) { other } else { self }
+}
+
+pub fn Number.max(self, other: Number) -> Number {
+  if @is_below(other) { other } else { self }
+}
+
+pub fn Number.neg(self) -> Number { zero.sub(self) }
+
+pub fn Number.abs(self) -> Number {
+  if @is_negative() { @neg() } else { self }
+}
+
+pub fn Number.next(self) -> Number { @add(one) }
+
+pub fn Number.previous(self) -> Number { @sub(one) }
+
+pub fn Number.add(self, other: Number) -> Number {
+  if self is :small(a) and other is :small(b) and a.checked_add(b) is some(n) { return :small(n) }
+  narrowed(@widened().add(other.widened()))
+}
+
+pub fn Number.sub(self, other: Number) -> Number {
+  if self is :small(a) and other is :small(b) and a.checked_sub(b) is some(n) { return :small(n) }
+  narrowed(@widened().sub(other.widened()))
+}
+
+pub fn Number.mul(self, other: Number) -> Number {
+  if self is :small(a) and other is :small(b) and a.checked_mul(b) is some(n) { return :small(n) }
+  narrowed(@widened().mul(other.widened()))
+}
+
+pub fn Number.pow(self, exponent: Size) -> Number { narrowed(@widened().pow(exponent)) }
+
+pub fn power_of_two(exponent: Size) -> Number {
+  if exponent < 63 { :small(1 << exponent) } else { narrowed(one.widened().shl(exponent)) }
+}
+
+// Returns the quotient, rounded down, and the remainder, which is never negative.
+pub fn Number.div_mod(self, divisor: Number) -> (Number, Number) {
+  require divisor.is_positive()
+
+  if self is :small(a) and divisor is :small(b) {
+    return (:small(a.floor_div(b)), :small(a.floor_mod(b)))
+  }
+
+  division = @widened().div_rem_floor(divisor.widened()) else panic("the divisor is positive")
+  (narrowed(division.quotient), narrowed(division.remainder))
+}
+
+pub fn Number.div(self, divisor: Number) -> Number { @div_mod(divisor).0 }
+
+pub fn Number.mod(self, divisor: Number) -> Number { @div_mod(divisor).1 }
+
+pub fn Number.ceil_div(self, divisor: Number) -> Number { @previous().div(divisor).next() }
+
+pub fn Number.gcd(self, other: Number) -> Number {
+  if self is :small(a) and other is :small(b) and a >= 0 and b >= 0 { return :small(a.gcd(b)) }
+  narrowed(@widened().magnitude.gcd(other.widened().magnitude).to_integer())
+}
+
+// A negative number acts as two's complement, with endless ones at the top.
+pub fn Number.bit_and(self, other: Number) -> Number {
+  if self is :small(a) and other is :small(b) { return :small(a & b) }
+  narrowed(@widened().bit_and(other.widened()))
+}

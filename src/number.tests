@@ -1,0 +1,37 @@
+// These values are on both sides of the ends of an Int, where a Number changes its form.
+fn edges() -> List<i128> {
+  top = i128(Int.max_value())
+  [0, 1, -1, 6, -7, 1 << 32, top - 1, top, top + 1, -top, -top - 1, -top - 2]
+}
+
+fn exact(n: i128) -> Number {
+  Number.parse("{n}", 10) else panic("an i128 prints as digits")
+}
+
+test "arithmetic agrees with i128" {
+  a = each(edges())
+  b = each(edges())
+  expect exact(a).add(exact(b)) == exact(a + b)
+  expect exact(a).sub(exact(b)) == exact(a - b)
+  expect exact(a).mul(exact(b)) == exact(a * b)
+  expect exact(a).bit_and(exact(b)) == exact(a & b)
+  expect exact(a).is_below(exact(b)) == (a < b)
+  expect "{exact(a).abs()}" == "{a.abs()}"
+  if b > 0 {
+    expect exact(a).div_mod(exact(b)) == (exact(a.floor_div(b)), exact(a.floor_mod(b)))
+    expect exact(a).ceil_div(exact(b)) == exact(-(-a).floor_div(b))
+  }
+}
+
+test "powers of two have the right length" {
+  exponent = each(0..130)
+  expect power_of_two(exponent) == Number(2).pow(exponent)
+  expect power_of_two(exponent).bit_length() == exponent + 1
+  expect power_of_two(exponent).neg().bit_length() == exponent + 1
+  expect power_of_two(exponent).previous().bit_length() == exponent
+}
+
+expect power_of_two(100).gcd(Number(-24)) == Number(8)
+expect Number(0).gcd(Number(9)) == Number(9)
+expect Number.parse("ff", 16) == Number(255)
+expect Number.parse("12", 2) is none
