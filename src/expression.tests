@@ -1,0 +1,44 @@
+fn parsed(source: Str) -> Expression {
+  var input = Tokens(source)
+  expression = parse_expression(edit input)
+  input.demand("\n")
+  expression
+}
+
+fn complaint(source: Str) -> Text {
+  _ = parsed(source) catch e { return "{e}" }
+  "none"
+}
+
+test "operators bind as they do in Python" {
+  expect parsed("a - b - c") == parsed("(a - b) - c")
+  expect parsed("x * n >> 32") == parsed("(x * n) >> 32")
+  expect parsed("a << 2 + 1") == parsed("a << (2 + 1)")
+  expect parsed("a | b xor c & d") == parsed("a | (b xor (c & d))")
+  expect parsed("x & 7 == 3") == parsed("(x & 7) == 3")
+  expect parsed("2 ** 3 ** 2 % n") == parsed("(2 ** (3 ** 2)) % n")
+  expect parsed("-a ** 2 * b") == parsed("(0 - (a ** 2)) * b")
+  expect parsed("not a < b and c or d") == parsed("(((a < b) == 0) and c) or d")
+}
+
+test "numbers can be written in three bases" {
+  expect parsed("0xFF_ff") == :literal(Number(65_535))
+  expect parsed("0b101 # five") == :literal(Number(5))
+  expect parsed("18_446_744_073_709_551_616") == :literal(power_of_two(64))
+  expect parsed("u16(x)") == parsed("x & 0xffff")
+}
+
+test "what could be misread is refused" {
+  expect complaint("2^32") == "line 1: `^` is ambiguous: write `**` for a power, or `xor`"
+  expect complaint("0 <= x < 6") == "line 1: join two comparisons with `and`"
+  expect complaint("017") == "line 1: `017` would be octal in C, so leave out the leading zero"
+}
+
+test "a mistake says what was expected" {
+  expect complaint("1 +") == "line 1: expected a number or a name, but found the end of the line"
+  expect complaint("bits 8") == "line 1: expected `(`, but found `8`"
+  expect complaint("12ab") == "line 1: expected a number, but found `12ab`"
+  expect complaint("0x") == "line 1: expected a number, but found `0x`"
+  expect complaint("a × b") == "line 1: unexpected character U+00D7"
+  expect parsed("(".repeat(5000)) fails TooDeep {}
+}
