@@ -1,0 +1,34 @@
+import ./number { Number }
+
+fn complaint(source: Str) -> Text {
+  _ = parse(source) catch e { return "{e}" }
+  "none"
+}
+
+test "statements keep their lines, whatever the line endings" {
+  recipe = parse("# A die\r\nconst n = 6\r\nresults 1 to n\r\n\r\nx = bits(3); return x")
+  expect recipe.constants == [Statement { kind: :constant("n", :literal(Number(6))), line: 2 }]
+  expect recipe.declaration == :results(:literal(Number(1)), :name("n"))
+  expect recipe.body == [
+    Statement { kind: :assign("x", :bits(:literal(Number(3)))), line: 5 },
+    Statement { kind: :finish(:name("x")), line: 5 },
+  ]
+}
+
+test "`else if` is a branch inside an `else`" {
+  expect parse("results 0 to 1; if a \{ x = 1 } else if b \{ x = 2 }")
+    == parse("results 0 to 1; if a \{ x = 1 } else \{ if b \{ x = 2 } else \{} }")
+}
+
+test "a mistake names its line" {
+  expect complaint("")
+    == "line 1: expected `results FIRST to LAST`, but found the end of the recipe"
+  expect complaint("results 0 to 1\nreturn 1 2")
+    == "line 2: expected the end of the line, but found `2`"
+  expect complaint("results 0 to 1\nif 1 \{\n")
+    == "line 2: expected `}`, but found the end of the recipe"
+  expect complaint("results 0 to 1\n}") == "line 2: expected a statement, but found `}`"
+  expect complaint("results 0 to 1\nbits = 3") == "line 2: expected a statement, but found `bits`"
+  expect complaint("results 0 to 1\n{"if 1 \{".repeat(5000)}")
+    == "line 2: this is nested too deeply"
+}
