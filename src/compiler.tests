@@ -1,0 +1,46 @@
+fn complaint(source: Str) -> Text {
+  _ = compile(source) catch e { return "{e}" }
+  "none"
+}
+
+test "constants are worked out, and leave no instructions" {
+  compiled = compile("const n = 2 * 3; results 0 to n - 1; return bits(bit_length(n)) % n")
+  expect compiled.outcomes == :numbers(zero, Number(5))
+  expect compiled.code.map(instruction => instruction.action) == [
+    :draw(1, 3),
+    :compute(1, :remainder, :slot(1), :constant(Number(6))),
+    :finish(:slot(1)),
+    :end_without_result,
+  ]
+}
+
+test "a value is live until its last use" {
+  compiled = compile("results 0 to 1; x = 1; y = x; return y")
+  expect compiled.live.map(row => row.find(true)) == [none, 1, 2, none, 0]
+}
+
+test "a variable needs a value on every path" {
+  expect complaint("results 0 to 1\nx = 1\nreturn y") == "line 3: `y` may have no value here"
+  expect complaint("results 0 to 1\nif bits(1) \{ y = 1; x = y }\nreturn y")
+    == "line 3: `y` may have no value here"
+  expect complaint("results 0 to 1\nif bits(1) \{ y = 1 } else \{ y = 0 }\nreturn y") == "none"
+}
+
+test "constants are kept apart from variables" {
+  expect complaint("results 0 to 1\nk = 3\nreturn bits(k)")
+    == "line 3: the number of bits has to be constant, but `k` isn't declared with `const`"
+  expect complaint("const k = bits(1)\nresults 0 to 1")
+    == "line 1: `k` has to be constant, so it can't draw bits"
+  expect complaint("const k = 1\nresults 0 to 1\nk = 2")
+    == "line 3: `k` is a constant, so it can't be changed"
+  expect complaint("results 0 to 1\nk = 2\nconst k = 1") == "line 3: the name `k` is already in use"
+}
+
+test "sizes are checked" {
+  expect complaint("results 1 to 0") == "line 1: there are no results from 1 to 0"
+  expect complaint("results 0 to 1; x = bits(-1)") == "line 1: the number of bits can't be -1"
+  expect complaint("results 0 to 1; x = bits(2 ** 64)")
+    == "line 1: too large to count: the number of bits is over 16384"
+  expect complaint("results 0 to 1; x = 1{" + 1".repeat(5000)}")
+    == "line 1: this is nested too deeply"
+}

@@ -1,0 +1,89 @@
+// A recipe as a list of simple instructions. Every jump goes forward, so the counter can finish
+// with one instruction before it starts on a later one.
+import ./number { Number }
+import ./operators { Operator }
+
+// The results that a recipe is meant to have.
+pub type Outcomes = numbers(first: Number, last: Number)
+
+// A place for one of a recipe's variables, or for a part of an expression.
+pub type Slot = Size
+
+pub const result_slot: Slot = 0
+
+pub type Operand = constant(Number) | slot(Slot)
+
+pub type Action =
+  | set(target: Slot, Operand)
+  | compute(target: Slot, Operator, left: Operand, right: Operand)
+  | draw(target: Slot, width: Size)
+  | jump(to: Size)
+  | jump_if_zero(Operand, to: Size)
+  | finish(result: Operand)
+  | end_without_result
+
+pub data Instruction { action: Action, line: Int }
+
+pub fn Action.target(self) -> Slot? {
+  match self {
+    :set(target, _) | :compute(target, _, _, _) | :draw(target, _) => target
+    :finish(_) => result_slot
+    :jump(_) | :jump_if_zero(_, _) | :end_without_result => none
+  }
+}
+
+pub fn Action.reads(self, slot: Slot) -> Bool {
+  match self {
+    :set(_, operand) | :jump_if_zero(operand, _) | :finish(operand) => operand == :slot(slot)
+    :compute(_, _, left, right) => left == :slot(slot) or right == :slot(slot)
+    :draw(_, _) | :jump(_) | :end_without_result => false
+  }
+}
+
+// `live[at][slot]` says whether the slot may be read again, just before instruction `at`. There's
+// one more row, for the end of the program.
+pub type Program {
+  pub readonly outcomes: Outcomes,
+  pub readonly code: List<Instruction>,
+  pub readonly slot_count: Size,
+  pub readonly live: List<List<Bool>>,
+}
+
+pub fn Program.new(
+  take outcomes: Outcomes,
+  take code: List<Instruction>,
+  slot_count: Size,
+) -> Program {
+  var live = List.filled(code.size + 1, List.filled(slot_count, false))
+  live[code.size][result_slot] = true
+  for at, instruction in reverse code {
+    action = instruction.action
+    next = successors(code, at)
+    live[at] = List.filled_by(slot_count, slot => {
+      action.reads(slot) or (action.target() != slot and next.any(later => live[later][slot]))
+    })
+  }
+
+  Program { outcomes, code, slot_count, live }
+}
+
+fn successors(code: [Instruction], at: Size) -> List<Size> {
+  match code[at].action {
+    :set(_, _) | :compute(_, _, _, _) | :draw(_, _) => [at + 1]
+    :jump(to) => [to]
+    :jump_if_zero(_, to) => [at + 1, to]
+    :finish(_) => [code.size]
+    :end_without_result => []
+  }
+}
+
+// Returns a line that may read the value which `slot` has just before instruction `from`.
+pub fn Program.line_that_reads(self, slot: Slot, from: Size) -> Int {
+  var at = from
+  while not @code[at].action.reads(slot) {
+    at = successors(@code, at).first_where(next => @live[next][slot])
+      else panic("a live slot is read on some path")
+  }
+
+  @code[at].line
+}
