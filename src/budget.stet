@@ -1,0 +1,35 @@
+// The limit on a count's work. It's in steps and not in seconds, so that whether a recipe is
+// refused doesn't depend on the machine. Keeping something costs steps too, which bounds the
+// memory.
+import ./number { Number }
+import ./refusal { too_large }
+
+pub const default_steps = 200_000_000
+
+// What it costs to keep a small value in a table.
+pub const keeping_steps = 40
+
+pub type Budget { limit: Size, left: Size }
+
+pub fn Budget.new(limit: Size = default_steps) -> Budget { Budget { limit, left: limit } }
+
+pub fn Budget.spend(edit self, steps: Size) {
+  if steps > @left {
+    fail too_large("it takes more than {@limit.with_commas()} steps")
+  }
+
+  @left -= steps
+}
+
+// Refuses at once if there are more cases ahead than could ever be gone through.
+pub fn Budget.foresee(self, cases: Number) {
+  if Number(@left).is_below(cases) {
+    fail too_large("{cases} cases would have to be tried one by one")
+  }
+}
+
+// Returns what arithmetic on a number costs, beyond the step that it's a part of.
+pub fn arithmetic_steps(n: Number) -> Size {
+  words = n.bit_length() / 64
+  words + words * words / 32
+}
