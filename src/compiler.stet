@@ -45,7 +45,8 @@ fn Compiler.add_recipe(edit self, parsed: recipe.Recipe) -> Outcomes {
   @line = parsed.declared_at
   outcomes = @outcomes(parsed.declaration)
   @add_block(parsed.body)
-  _ = @emit(:end_without_result)
+  @emit(:end_without_result)
+  @emit(:record)
   outcomes
 }
 

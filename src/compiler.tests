@@ -11,6 +11,7 @@ test "constants are worked out, and leave no instructions" {
     :compute(1, :remainder, :slot(1), :constant(Number(6))),
     :finish(:slot(1)),
     :end_without_result,
+    :record,
   ]
 }
 

@@ -2,9 +2,16 @@
 // with one instruction before it starts on a later one.
 import ./number { Number }
 import ./operators { Operator }
+import ./span { Span }
 
 // The results that a recipe is meant to have.
 pub type Outcomes = numbers(first: Number, last: Number)
+
+pub fn Outcomes.span(self) -> Span {
+  match self {
+    :numbers(first, last) => Span(first, last.next())
+  }
+}
 
 // A place for one of a recipe's variables, or for a part of an expression.
 pub type Slot = Size
@@ -21,6 +28,7 @@ pub type Action =
   | jump_if_zero(Operand, to: Size)
   | finish(result: Operand)
   | end_without_result
+  | record  // This is the last instruction, which counts the result.
 
 pub data Instruction { action: Action, line: Int }
 
@@ -28,7 +36,7 @@ pub fn Action.target(self) -> Slot? {
   match self {
     :set(target, _) | :compute(target, _, _, _) | :draw(target, _) => target
     :finish(_) => result_slot
-    :jump(_) | :jump_if_zero(_, _) | :end_without_result => none
+    :jump(_) | :jump_if_zero(_, _) | :end_without_result | :record => none
   }
 }
 
@@ -36,12 +44,12 @@ pub fn Action.reads(self, slot: Slot) -> Bool {
   match self {
     :set(_, operand) | :jump_if_zero(operand, _) | :finish(operand) => operand == :slot(slot)
     :compute(_, _, left, right) => left == :slot(slot) or right == :slot(slot)
+    :record => slot == result_slot
     :draw(_, _) | :jump(_) | :end_without_result => false
   }
 }
 
-// `live[at][slot]` says whether the slot may be read again, just before instruction `at`. There's
-// one more row, for the end of the program.
+// `live[at][slot]` says whether the slot may be read again, just before instruction `at`.
 pub type Program {
   pub readonly outcomes: Outcomes,
   pub readonly code: List<Instruction>,
@@ -54,8 +62,7 @@ pub fn Program.new(
   take code: List<Instruction>,
   slot_count: Size,
 ) -> Program {
-  var live = List.filled(code.size + 1, List.filled(slot_count, false))
-  live[code.size][result_slot] = true
+  var live = List.filled(code.size, List.filled(slot_count, false))
   for at, instruction in reverse code {
     action = instruction.action
     next = successors(code, at)
@@ -72,8 +79,8 @@ fn successors(code: [Instruction], at: Size) -> List<Size> {
     :set(_, _) | :compute(_, _, _, _) | :draw(_, _) => [at + 1]
     :jump(to) => [to]
     :jump_if_zero(_, to) => [at + 1, to]
-    :finish(_) => [code.size]
-    :end_without_result => []
+    :finish(_) => [code.size - 1]
+    :end_without_result | :record => []
   }
 }
 

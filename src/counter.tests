@@ -1,0 +1,59 @@
+import ./compiler
+
+fn counted(source: Str) -> Count { count(compiler.compile(source), Budget()) }
+
+// Returns the weights of the results, in order, and their total.
+fn weights(source: Str) -> Text {
+  odds = counted(source).odds
+  var text = "", result = odds.results.first
+  while odds.results.has(result) {
+    text.add("{odds.weight_of(result)} ")
+    result = result.next()
+  }
+
+  "{text}of {odds.total}"
+}
+
+fn bits_used(source: Str) -> Text { counted(source).expected_bits.describe() }
+
+fn complaint(source: Str, steps: Size = 1_000_000) -> Text {
+  _ = count(compiler.compile(source), Budget(steps)) catch e { return "{e}" }
+  "none"
+}
+
+test "counts the inputs behind each result" {
+  expect weights("results 0 to 5; return bits(8) % 6") == "43 43 43 43 42 42 of 256"
+  expect weights("results 0 to 5; return bits(8) * 6 >> 8") == "43 43 42 43 43 42 of 256"
+  expect weights("results 0 to 5; return bits(4) & 5") == "4 4 0 0 4 4 of 16"
+  expect weights("results -3 to 3; return bits(2) - bits(2)") == "1 2 3 4 3 2 1 of 16"
+  expect weights("results 7 to 7; return 7") == "1 of 1"
+}
+
+test "bits that only some inputs draw are counted for just those" {
+  source = "results 0 to 2; if bits(1) \{ return 2 }; return bits(2) / 2"
+  expect weights(source) == "2 2 4 of 8"
+  expect bits_used(source) == "2"
+  expect weights("results 0 to 1; return bits(2) and bits(1)") == "5 3 of 8"
+  expect bits_used("results 0 to 1; return bits(2) and bits(1)") == "11/4 (2.75)"
+  expect weights("results 0 to 1; return bits(2) or bits(1)") == "1 7 of 8"
+  expect bits_used("results 0 to 1; return bits(2) or bits(1)") == "9/4 (2.25)"
+}
+
+test "a recipe that goes wrong on one input gets no verdict" {
+  expect complaint("results 0 to 6\nreturn bits(3)")
+    == "line 2: this can return 7, but the results are 0 to 6"
+  expect complaint("results 0 to 9\nreturn 9 / bits(8)") == "line 2: a division can be by zero"
+  expect complaint("results 0 to 1\nif bits(8) \{ return 0 }")
+    == "line 2: the recipe can end without returning a result"
+}
+
+test "a fault that no input reaches doesn't matter" {
+  expect weights("results 0 to 1; x = bits(1); if x > 1 \{ return 1 / 0 }; return x") == "1 1 of 2"
+}
+
+test "a recipe that takes too many steps is refused" {
+  expect complaint("results 0 to 1\nx = bits(64)\nreturn x * x % 2")
+    == "line 2: too large to count: 18446744073709551616 cases would have to be tried one by one"
+  expect complaint("results 0 to 1\nx = bits(8); return x * x % 2", steps: 600)
+    == "line 2: too large to count: it takes more than 600 steps"
+}
