@@ -13,6 +13,18 @@ pub fn Outcomes.span(self) -> Span {
   }
 }
 
+pub fn Outcomes.describe(self) -> Text {
+  match self {
+    :numbers(first, last) => "{first} to {last} ({@span().size()} in all)"
+  }
+}
+
+pub fn Outcomes.name_of(self, result: Number) -> Text {
+  match self {
+    :numbers(_, _) => "{result}"
+  }
+}
+
 // A place for one of a recipe's variables, or for a part of an expression.
 pub type Slot = Size
 
