@@ -2,7 +2,7 @@
 import ./expression { Expression }
 import ./number { Number, zero }
 import ./operators { Operator, max_bits }
-import ./program { Action, Instruction, Operand, Outcomes, Program, Slot }
+import ./program { Action, Instruction, Operand, Outcomes, Program, Retry, Slot }
 import ./recipe { Declaration, Statement }
 import ./refusal { Refusal, mistake, too_large }
 
@@ -16,6 +16,8 @@ type Compiler {
   // have.
   slot_names: List<Text> = ["#result"],
   constants: Map<Text, Number> = Map(),
+  // For each attempt that is being compiled, its jumps to the fallback. The innermost is last.
+  rejections: List<List<Size>> = [],
   line: Int = 1,
 }
 
@@ -37,7 +39,21 @@ pub fn compile(source: Str) -> Program {
     fail problem.at(compiled.line_that_reads(slot, 0))
   }
 
+  check_attempts(compiled, compiler.slot_names)
   compiled
+}
+
+// Attempts are counted as independent, so one that's rejected mustn't affect the next.
+fn check_attempts(compiled: Program, slot_names: [Text]) {
+  for at, start in compiled.code {
+    :retry(retry) = start.action else continue
+    for instruction in compiled.code[at..retry.until] {
+      if instruction.action.target() is some(slot) and compiled.live[at][slot] {
+        problem = mistake("`{slot_names[slot]}` could carry over from one attempt to the next")
+        fail problem.at(instruction.line)
+      }
+    }
+  }
 }
 
 fn Compiler.add_recipe(edit self, parsed: recipe.Recipe) -> Outcomes {
@@ -110,6 +126,12 @@ fn Compiler.add_statement(edit self, statement: Statement) {
       @emit(:set(@slot(name), operand))
     }
     :branch(condition, then, otherwise) => @add_branch(condition, then, otherwise)
+    :retry(tries, attempt, fallback) => @add_retry(tries, attempt, fallback)
+    :reject => {
+      jump = @emit(:jump(0))
+      edit jumps = @rejections.last() else fail mistake("`reject` has to be inside a `try`")
+      jumps.push(jump)
+    }
     :finish(result) => @emit(:finish(@operand(result)))
   }
 }
@@ -138,6 +160,22 @@ fn Compiler.add_branch(
   to_end = @emit(:jump(0))
   @land(to_otherwise)
   @add_block(otherwise)
+  @land(to_end)
+}
+
+fn Compiler.add_retry(edit self, cap: Expression?, attempt: [Statement], fallback: [Statement]) {
+  tries = cap.map(times => @amount(times, "the number of tries", 1, 1 << 32))
+  start = @emit(:jump(0))  // This is replaced below, once the loop's positions are known.
+  @rejections.push([])
+  @add_block(attempt)
+  rejections = @rejections.pop() else panic("blocks are nested")
+  to_end = @emit(:jump(0))
+  until = (rejections.last() else start) + 1
+  @code[start].action = :retry(Retry { tries, until, fallback: @code.size })
+  for rejection in rejections { @land(rejection) }
+
+  // An uncapped loop never falls back. A dead end tells that to the search for live slots.
+  if tries is none { @emit(:end_without_result) } else { @add_block(fallback) }
   @land(to_end)
 }
 

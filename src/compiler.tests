@@ -45,3 +45,19 @@ test "sizes are checked" {
   expect complaint("results 0 to 1; x = 1{" + 1".repeat(5000)}")
     == "line 1: this is nested too deeply"
 }
+
+test "one attempt can't affect the next" {
+  expect complaint(
+    "results 0 to 9; n = 0\ntry forever \{\nn = n + 1\nreject if bits(1) }; return n"
+  ) == "line 3: `n` could carry over from one attempt to the next"
+  expect complaint(
+    "results 0 to 1; n = 0; try 2 times \{ reject if bits(1); n = 1 } fallback \{}; return n"
+  ) == "none"
+  expect complaint(
+    "results 0 to 1; try 2 times \{ reject if bits(1); n = 1 } fallback \{\nreturn n }"
+  ) == "line 2: `n` may have no value here"
+  expect complaint("results 0 to 1; try 2 times \{} fallback \{\nreject }")
+    == "line 2: `reject` has to be inside a `try`"
+  expect complaint("results 0 to 1; try 0 times \{} fallback \{}")
+    == "line 1: the number of tries can't be 0"
+}

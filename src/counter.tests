@@ -57,3 +57,57 @@ test "a recipe that takes too many steps is refused" {
   expect complaint("results 0 to 1\nx = bits(8); return x * x % 2", steps: 600)
     == "line 2: too large to count: it takes more than 600 steps"
 }
+
+test "an uncapped loop counts the inputs that it accepts" {
+  source = "results 0 to 5; try forever \{ x = bits(8); reject if x >= 252 }; return x % 6"
+  expect weights(source) == "42 42 42 42 42 42 of 252"
+  expect bits_used(source) == "512/63 (about 8.12698)"
+  expect complaint("results 0 to 5\ntry forever \{ reject if bits(3) < 8 }")
+    == "line 2: this loop can reject every attempt, and never end"
+}
+
+fn capped_die(tries: Int, fallback: Str) -> Text {
+  "results 0 to 5; try {tries} times \{ x = bits(3); reject if x > 5 } fallback \{ {fallback} }; return x"
+}
+
+test "a capped loop's fallback is in the odds" {
+  expect weights(capped_die(2, "x = 0")) == "14 10 10 10 10 10 of 64"
+  expect weights(capped_die(2, "x = x % 6")) == "12 12 10 10 10 10 of 64"
+  expect weights(capped_die(2, "return bits(1) + 4")) == "20 20 20 20 24 24 of 128"
+  expect bits_used(capped_die(2, "x = 0")) == "15/4 (3.75)"
+  expect bits_used(capped_die(2, "return bits(1) + 4")) == "61/16 (3.8125)"
+  expect complaint(capped_die(2, "")) == "line 1: this can return 6, but the results are 0 to 5"
+}
+
+test "a fallback that's all but unreachable is still a bias" {
+  odds = counted(capped_die(1000, "x = 0")).odds
+  expect not odds.is_uniform()
+  expect odds.distance().reduced() == Fraction(Number(5), power_of_two(2001).mul(Number(3)))
+}
+
+test "a fair fallback keeps a capped loop uniform" {
+  expect counted(capped_die(3, "try forever \{ x = bits(4); reject if x > 5 }")).odds.is_uniform()
+}
+
+test "a loop can depend on an earlier draw, and keeps the values that it doesn't read" {
+  source = """
+    results 0 to 7
+    top = bits(1)
+    n = bits(1) + 2
+    try forever \{ x = bits(2); reject if x >= n }
+    return top * 4 + x
+    """
+  expect weights(source) == "5 5 2 0 5 5 2 0 of 24"
+  expect bits_used(source) == "16/3 (about 5.33333)"
+}
+
+test "a fallback can reject the attempt of the loop around it" {
+  source = """
+    results 0 to 2
+    try forever \{
+      try 2 times \{ x = bits(2); reject if x == 3; return x } fallback \{ reject }
+    }
+    """
+  expect weights(source) == "5 5 5 of 15"
+  expect bits_used(source) == "8/3 (about 2.66667)"
+}

@@ -22,7 +22,8 @@ table Cast | width: Size {
 }
 
 const keywords: List<Text> = [
-  "and", "bit_length", "bits", "const", "else", "if", "not", "or", "results", "return", "to", "xor",
+  "and", "bit_length", "bits", "const", "else", "fallback", "forever", "if", "not", "or", "reject",
+  "results", "return", "times", "to", "try", "xor",
 ]
 
 pub fn parse_name(edit input: Tokens) -> Text {

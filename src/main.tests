@@ -61,9 +61,9 @@ test "a recipe with no verdict prints nothing but the reason" with scenarios {
       stderr: "bias: line 2: this can return 0, but the results are 1 to 6\n",
     }
 
-    expect run_command("die --max-steps 300") == CommandResult {
+    expect run_command("die --max-steps 100") == CommandResult {
       exit_code: 3,
-      stderr: "bias: line 2: too large to count: it takes more than 300 steps\n",
+      stderr: "bias: line 2: too large to count: 256 cases would have to be tried one by one\n",
     }
   })
 }

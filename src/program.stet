@@ -38,9 +38,14 @@ pub type Action =
   | draw(target: Slot, width: Size)
   | jump(to: Size)
   | jump_if_zero(Operand, to: Size)
+  | retry(Retry)
   | finish(result: Operand)
   | end_without_result
   | record  // This is the last instruction, which counts the result.
+
+// An attempt starts at the next instruction. It's rejected by a jump to `fallback`, and can't be
+// rejected any more once it's at `until` or beyond. The loop is uncapped if `tries` is none.
+pub data Retry { tries: Size?, until: Size, fallback: Size }
 
 pub data Instruction { action: Action, line: Int }
 
@@ -48,7 +53,7 @@ pub fn Action.target(self) -> Slot? {
   match self {
     :set(target, _) | :compute(target, _, _, _) | :draw(target, _) => target
     :finish(_) => result_slot
-    :jump(_) | :jump_if_zero(_, _) | :end_without_result | :record => none
+    :jump(_) | :jump_if_zero(_, _) | :retry(_) | :end_without_result | :record => none
   }
 }
 
@@ -57,7 +62,7 @@ pub fn Action.reads(self, slot: Slot) -> Bool {
     :set(_, operand) | :jump_if_zero(operand, _) | :finish(operand) => operand == :slot(slot)
     :compute(_, _, left, right) => left == :slot(slot) or right == :slot(slot)
     :record => slot == result_slot
-    :draw(_, _) | :jump(_) | :end_without_result => false
+    :draw(_, _) | :jump(_) | :retry(_) | :end_without_result => false
   }
 }
 
@@ -88,7 +93,7 @@ pub fn Program.new(
 
 fn successors(code: [Instruction], at: Size) -> List<Size> {
   match code[at].action {
-    :set(_, _) | :compute(_, _, _, _) | :draw(_, _) => [at + 1]
+    :set(_, _) | :compute(_, _, _, _) | :draw(_, _) | :retry(_) => [at + 1]
     :jump(to) => [to]
     :jump_if_zero(_, to) => [at + 1, to]
     :finish(_) => [code.size - 1]
@@ -105,4 +110,11 @@ pub fn Program.line_that_reads(self, slot: Slot, from: Size) -> Int {
   }
 
   @code[at].line
+}
+
+// Says, for each slot, whether an attempt of the loop at `at` reads a value from before the loop.
+pub fn Program.read_by_attempt(self, at: Size, retry: Retry) -> List<Bool> {
+  List.filled_by(@slot_count, slot => {
+    @live[at][slot] and @code[at..retry.until].any(instruction => instruction.action.reads(slot))
+  })
 }

@@ -14,6 +14,8 @@ pub type Kind =
   | constant(name: Text, Expression)
   | assign(name: Text, Expression)
   | branch(condition: Expression, then: Block, otherwise: Block)
+  | retry(tries: Expression?, attempt: Block, fallback: Block)
+  | reject
   | finish(result: Expression)
 
 pub fn parse(source: Str) -> Recipe {
@@ -77,6 +79,11 @@ fn parse_statement(edit input: Tokens) -> Statement {
   line = input.line()
   kind: Kind = if input.eat("if") {
     parse_branch(edit input)
+  } else if input.eat("try") {
+    parse_retry(edit input)
+  } else if input.eat("reject") {
+    rejection = Statement { kind: :reject, line }
+    if input.eat("if") { :branch(parse_expression(edit input), [rejection], []) } else { :reject }
   } else if input.eat("return") {
     :finish(parse_expression(edit input))
   } else if input.eat("const") {
@@ -101,4 +108,16 @@ fn parse_branch(edit input: Tokens) -> Kind {
   }
 
   :branch(condition, then, parse_block(edit input))
+}
+
+fn parse_retry(edit input: Tokens) -> Kind {
+  if input.eat("forever") { return :retry(none, parse_block(edit input), []) }
+  tries = parse_expression(edit input)
+  input.demand("times")
+  attempt = parse_block(edit input)
+  if not input.eat("fallback") {
+    fail input.expected("`fallback`, for when every try is rejected")
+  }
+
+  :retry(tries, attempt, parse_block(edit input))
 }

@@ -32,3 +32,8 @@ test "a mistake names its line" {
   expect complaint("results 0 to 1\n{"if 1 \{".repeat(5000)}")
     == "line 2: this is nested too deeply"
 }
+
+test "a capped loop has to have a fallback" {
+  expect complaint("results 0 to 1\ntry 3 times \{ reject }\n")
+    == "line 2: expected `fallback`, for when every try is rejected, but found the end of the line"
+}

@@ -25,7 +25,21 @@ pub fn State.forget(edit self, live: [Bool]) {
   }
 }
 
+// Returns a state with just the wanted slots.
+pub fn State.only(self, wanted: [Bool]) -> State {
+  State {
+    values: List.filled_by(@values.size, slot => if wanted[slot] { @values[slot] } else { none }),
+  }
+}
+
 // Returns what it costs to copy or compare the state.
 pub fn State.steps(self) -> Size {
   @values.size + @values.sum(value => if value is some(n) { budget.arithmetic_steps(n) } else { 0 })
+}
+
+// Takes on the values that an attempt of a retry loop left.
+pub fn State.adopt(edit self, other: State) {
+  for slot, value in other.values {
+    if value is some(left) { @values[slot] = left }
+  }
 }

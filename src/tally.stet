@@ -25,12 +25,16 @@ pub fn Tally.add(edit self, take members: Span, take chance: Fraction, edit budg
 // From the result `at` on, the weight is different by `change`.
 data Edge { at: Number, change: Number }
 
-pub fn Tally.odds(self) -> Odds {
+pub fn Tally.odds(self, edit budget: Budget) -> Odds {
   var total = one
-  for _, chance in @chances { total = least_common_multiple(total, chance.denominator) }
+  for _, chance in @chances {
+    total = least_common_multiple(total, chance.denominator)
+    budget.spend(arithmetic_steps(total))
+  }
 
   var edges: List<Edge> = [Edge { at: @results.end, change: zero }]
   for members, chance in @chances {
+    budget.spend(arithmetic_steps(total))
     weight = chance.out_of(total)
     edges.push(Edge { at: members.first, change: weight })
     edges.push(Edge { at: members.end, change: weight.neg() })

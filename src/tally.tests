@@ -9,7 +9,7 @@ fn odds_of(result_count: Int, entries: [(Int, Int, Int, Int)]) -> Odds {
     )
   }
 
-  tally.odds()
+  tally.odds(edit budget)
 }
 
 test "overlapping spans add up, over a common total" {
