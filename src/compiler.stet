@@ -2,13 +2,17 @@
 import ./expression { Expression }
 import ./number { Number, zero }
 import ./operators { Operator, max_bits }
-import ./program { Action, Instruction, Operand, Outcomes, Program, Retry, Slot }
-import ./recipe { Declaration, Statement }
+import ./outcomes { Outcomes, max_items }
+import ./program { Action, Instruction, Operand, Program, Retry, Slot, result_slot }
+import ./recipe { Declaration, Range, Statement }
 import ./refusal { Refusal, mistake, too_large }
 
 // These two limits bound the table of live slots, which has an entry for each pair.
 const max_instructions = 20_000
 const max_slots = 1_000
+
+// A `for` loop is unrolled, and this bounds the work for one that emits no instructions.
+const max_unrolled_statements = 100_000
 
 type Compiler {
   code: List<Instruction> = [],
@@ -18,12 +22,14 @@ type Compiler {
   constants: Map<Text, Number> = Map(),
   // For each attempt that is being compiled, its jumps to the fallback. The innermost is last.
   rejections: List<List<Size>> = [],
+  is_shuffle: Bool,
+  unrolled_statements: Size = 0,
   line: Int = 1,
 }
 
 pub fn compile(source: Str) -> Program {
   parsed = recipe.parse(source)
-  var compiler = Compiler {}
+  var compiler = Compiler { is_shuffle: parsed.declaration is :shuffle(_) }
   outcomes = compiler.add_recipe(parsed) catch e {
     problem = match e {
       Refusal(refusal) => refusal
@@ -48,6 +54,10 @@ fn check_attempts(compiled: Program, slot_names: [Text]) {
   for at, start in compiled.code {
     :retry(retry) = start.action else continue
     for instruction in compiled.code[at..retry.until] {
+      if instruction.action is :swap(_, _) {
+        fail mistake("a `swap` has to come after its attempt's last `reject`").at(instruction.line)
+      }
+
       if instruction.action.target() is some(slot) and compiled.live[at][slot] {
         problem = mistake("`{slot_names[slot]}` could carry over from one attempt to the next")
         fail problem.at(instruction.line)
@@ -61,8 +71,8 @@ fn Compiler.add_recipe(edit self, parsed: recipe.Recipe) -> Outcomes {
   @line = parsed.declared_at
   outcomes = @outcomes(parsed.declaration)
   @add_block(parsed.body)
-  @emit(:end_without_result)
-  @emit(:record)
+  if not @is_shuffle { @emit(:end_without_result) }
+  @emit(:record(if @is_shuffle { none } else { result_slot }))
   outcomes
 }
 
@@ -74,6 +84,7 @@ fn Compiler.outcomes(edit self, declaration: Declaration) -> Outcomes {
       if last.is_below(first) { fail mistake("there are no results from {first} to {last}") }
       :numbers(first, last)
     }
+    :shuffle(item_count) => :orders(@amount(item_count, "the number of items", 1, max_items))
   }
 }
 
@@ -108,13 +119,15 @@ fn Compiler.slot(edit self, name: Str) -> Slot {
 
 // A constant lasts until the end of its block.
 fn Compiler.add_block(edit self, block: [Statement]) {
-  outer = copy @constants
   for statement in block { @add_statement(statement) }
-  @constants = outer
+  for statement in block {
+    if statement.kind is :constant(name, _) { @constants.swap_remove(name) }
+  }
 }
 
 fn Compiler.add_statement(edit self, statement: Statement) {
   @line = statement.line
+  @count_unrolled()
   match statement.kind {
     :constant(name, value) => @define(name, @constant(value, "`{name}`"))
     :assign(name, value) => {
@@ -132,7 +145,19 @@ fn Compiler.add_statement(edit self, statement: Statement) {
       edit jumps = @rejections.last() else fail mistake("`reject` has to be inside a `try`")
       jumps.push(jump)
     }
-    :finish(result) => @emit(:finish(@operand(result)))
+    :repeat(range, body) => @add_repeat(range, body)
+    :swap(left, right) => {
+      if not @is_shuffle { fail mistake("only a shuffle has items to swap") }
+      first = @operand(left)
+      @emit(:swap(first, @operand(right, 1)))
+    }
+    :finish(result) => {
+      if @is_shuffle {
+        fail mistake("a shuffle's result is its order, so it returns nothing")
+      }
+
+      @emit(:finish(@operand(result)))
+    }
   }
 }
 
@@ -161,6 +186,25 @@ fn Compiler.add_branch(
   @land(to_otherwise)
   @add_block(otherwise)
   @land(to_end)
+}
+
+fn Compiler.add_repeat(edit self, range: Range, body: [Statement]) {
+  var value = @constant(range.first, "the start of a `for`")
+  last = @constant(range.last, "the end of a `for`")
+  while not (if range.is_downward { value.is_below(last) } else { last.is_below(value) }) {
+    @count_unrolled()
+    @define(range.name, value)
+    @add_block(body)
+    @constants.swap_remove(range.name)
+    value = if range.is_downward { value.previous() } else { value.next() }
+  }
+}
+
+fn Compiler.count_unrolled(edit self) {
+  @unrolled_statements += 1
+  if @unrolled_statements > max_unrolled_statements {
+    fail too_large("the recipe runs more than {max_unrolled_statements} statements")
+  }
 }
 
 fn Compiler.add_retry(edit self, cap: Expression?, attempt: [Statement], fallback: [Statement]) {

@@ -11,7 +11,7 @@ test "constants are worked out, and leave no instructions" {
     :compute(1, :remainder, :slot(1), :constant(Number(6))),
     :finish(:slot(1)),
     :end_without_result,
-    :record,
+    :record(program.result_slot),
   ]
 }
 
@@ -60,4 +60,19 @@ test "one attempt can't affect the next" {
     == "line 2: `reject` has to be inside a `try`"
   expect complaint("results 0 to 1; try 0 times \{} fallback \{}")
     == "line 1: the number of tries can't be 0"
+}
+
+test "only a shuffle swaps, and a rejected attempt can't" {
+  expect complaint("results 0 to 1; swap 0, 1") == "line 1: only a shuffle has items to swap"
+  expect complaint("shuffle 2; return 0")
+    == "line 1: a shuffle's result is its order, so it returns nothing"
+  expect complaint("shuffle 2; try forever \{\nswap 0, 1\nreject if bits(1) }")
+    == "line 2: a `swap` has to come after its attempt's last `reject`"
+}
+
+test "a loop that's too long to unroll is refused" {
+  expect complaint("shuffle 2; for i from 0 to 2 ** 64 \{}")
+    == "line 1: too large to count: the recipe runs more than 100000 statements"
+  expect complaint("shuffle 2; for i from 0 to 2 ** 64 \{ swap 0, 1 }")
+    == "line 1: too large to count: the recipe has more than 20000 operations"
 }

@@ -3,6 +3,7 @@ import ./budget { Budget, arithmetic_steps, keeping_steps }
 import ./fraction { Fraction, least_common_multiple }
 import ./number { Number, one, power_of_two, zero }
 import ./odds { Odds }
+import ./outcomes
 import ./program { Program, Retry, Slot, result_slot }
 import ./refusal { mistake }
 import ./retry
@@ -31,7 +32,7 @@ data Exits { paths: List<Path>, expected_bits: Fraction }
 
 pub fn count(program: Program, take budget: Budget) -> Count {
   var counter = Counter { program, budget, tally: Tally(program.outcomes.span()) }
-  run = counter.run(0, program.code.size, State(program.slot_count))
+  run = counter.run(0, program.code.size, State(program.slot_count, program.outcomes.item_count()))
   Count { odds: counter.tally.odds(edit counter.budget), expected_bits: run.expected_bits }
 }
 
@@ -146,6 +147,7 @@ fn Counter.step(edit self, edit path: Path, edit run: Run) -> Size? {
     :jump(to) => return to
     :jump_if_zero(operand, to) => if path.state.get(operand).is_zero() { return to }
     :draw(_, _) | :retry(_) => return @wait(edit path, edit run)
+    :swap(left, right) => path.state.swap(path.state.get(left), path.state.get(right))
     :finish(operand) => {
       result = path.state.get(operand)
       declared = @program.outcomes.span()
@@ -159,8 +161,14 @@ fn Counter.step(edit self, edit path: Path, edit run: Run) -> Size? {
       return @program.code.size - 1
     }
     :end_without_result => fail mistake("the recipe can end without returning a result")
-    :record => {
-      @tally.add(Span.only(path.state.get(:slot(result_slot))), path.chance, edit @budget)
+    :record(slot) => {
+      result = if slot is some(s) {
+        path.state.get(:slot(s))
+      } else {
+        outcomes.rank_of(path.state.items)
+      }
+
+      @tally.add(Span.only(result), path.chance, edit @budget)
       return none
     }
   }

@@ -111,3 +111,34 @@ test "a fallback can reject the attempt of the loop around it" {
   expect weights(source) == "5 5 5 of 15"
   expect bits_used(source) == "8/3 (about 2.66667)"
 }
+
+test "a `for` includes both ends, and may run no times" {
+  expect weights("results 0 to 4; n = 0; for i from 1 to 4 \{ n = n + bits(1) }; return n")
+    == "1 4 6 4 1 of 16"
+  expect weights("results 321 to 321; n = 0; for i from 3 down to 1 \{ n = n * 10 + i }; return n")
+    == "1 of 1"
+  expect weights("results 0 to 1; for i from 1 to 0 \{ return 1 }; return 0") == "1 0 of 1"
+}
+
+// Swaps each position with a fair choice of one that's below `bound`.
+fn shuffle(item_count: Int, positions: Str, bound: Str) -> Text {
+  """
+    shuffle {item_count}
+    for i from {positions} \{
+      try forever \{ j = bits(bit_length({bound})); reject if j >= {bound}; swap i, j }
+    }
+    """
+}
+
+test "tells Fisher and Yates's shuffle from its well-known mistakes" {
+  expect weights(shuffle(3, "2 down to 1", "i + 1")) == "1 1 1 1 1 1 of 6"
+  expect weights(shuffle(3, "0 to 2", "3")) == "4 5 5 5 4 4 of 27"
+  expect weights(shuffle(3, "2 down to 1", "i")) == "0 0 0 1 1 0 of 2"
+  expect complaint(shuffle(3, "2 down to 1", "i + 2"))
+    == "line 3: this can swap position 3, but the positions are 0 to 2"
+}
+
+test "paths that reach the same order merge" {
+  expect complaint(shuffle(4, "0 to 3", "4") + "\nfor i from 1 to 100 \{ swap 0, bits(2) }")
+    == "none"
+}

@@ -22,8 +22,8 @@ table Cast | width: Size {
 }
 
 const keywords: List<Text> = [
-  "and", "bit_length", "bits", "const", "else", "fallback", "forever", "if", "not", "or", "reject",
-  "results", "return", "times", "to", "try", "xor",
+  "and", "bit_length", "bits", "const", "down", "else", "fallback", "for", "forever", "from", "if",
+  "not", "or", "reject", "results", "return", "shuffle", "swap", "times", "to", "try", "xor",
 ]
 
 pub fn parse_name(edit input: Tokens) -> Text {

@@ -2,28 +2,7 @@
 // with one instruction before it starts on a later one.
 import ./number { Number }
 import ./operators { Operator }
-import ./span { Span }
-
-// The results that a recipe is meant to have.
-pub type Outcomes = numbers(first: Number, last: Number)
-
-pub fn Outcomes.span(self) -> Span {
-  match self {
-    :numbers(first, last) => Span(first, last.next())
-  }
-}
-
-pub fn Outcomes.describe(self) -> Text {
-  match self {
-    :numbers(first, last) => "{first} to {last} ({@span().size()} in all)"
-  }
-}
-
-pub fn Outcomes.name_of(self, result: Number) -> Text {
-  match self {
-    :numbers(_, _) => "{result}"
-  }
-}
+import ./outcomes { Outcomes }
 
 // A place for one of a recipe's variables, or for a part of an expression.
 pub type Slot = Size
@@ -39,9 +18,10 @@ pub type Action =
   | jump(to: Size)
   | jump_if_zero(Operand, to: Size)
   | retry(Retry)
+  | swap(Operand, Operand)
   | finish(result: Operand)
   | end_without_result
-  | record  // This is the last instruction, which counts the result.
+  | record(result: Slot?)  // This comes last. It counts the result, or else the order of the items.
 
 // An attempt starts at the next instruction. It's rejected by a jump to `fallback`, and can't be
 // rejected any more once it's at `until` or beyond. The loop is uncapped if `tries` is none.
@@ -53,15 +33,16 @@ pub fn Action.target(self) -> Slot? {
   match self {
     :set(target, _) | :compute(target, _, _, _) | :draw(target, _) => target
     :finish(_) => result_slot
-    :jump(_) | :jump_if_zero(_, _) | :retry(_) | :end_without_result | :record => none
+    :jump(_) | :jump_if_zero(_, _) | :retry(_) | :swap(_, _) | :end_without_result | :record(_) =>
+      none
   }
 }
 
 pub fn Action.reads(self, slot: Slot) -> Bool {
   match self {
     :set(_, operand) | :jump_if_zero(operand, _) | :finish(operand) => operand == :slot(slot)
-    :compute(_, _, left, right) => left == :slot(slot) or right == :slot(slot)
-    :record => slot == result_slot
+    :compute(_, _, left, right) | :swap(left, right) => left == :slot(slot) or right == :slot(slot)
+    :record(result) => result == slot
     :draw(_, _) | :jump(_) | :retry(_) | :end_without_result => false
   }
 }
@@ -93,11 +74,11 @@ pub fn Program.new(
 
 fn successors(code: [Instruction], at: Size) -> List<Size> {
   match code[at].action {
-    :set(_, _) | :compute(_, _, _, _) | :draw(_, _) | :retry(_) => [at + 1]
+    :set(_, _) | :compute(_, _, _, _) | :draw(_, _) | :retry(_) | :swap(_, _) => [at + 1]
     :jump(to) => [to]
     :jump_if_zero(_, to) => [at + 1, to]
     :finish(_) => [code.size - 1]
-    :end_without_result | :record => []
+    :end_without_result | :record(_) => []
   }
 }
 

@@ -4,7 +4,9 @@ import ./tokens { Tokens }
 
 pub data Recipe { constants: Block, declaration: Declaration, declared_at: Int, body: Block }
 
-pub type Declaration = results(first: Expression, last: Expression)
+pub type Declaration =
+  | results(first: Expression, last: Expression)
+  | shuffle(item_count: Expression)
 
 pub type Block = List<Statement>
 
@@ -16,7 +18,12 @@ pub type Kind =
   | branch(condition: Expression, then: Block, otherwise: Block)
   | retry(tries: Expression?, attempt: Block, fallback: Block)
   | reject
+  | repeat(Range, body: Block)
+  | swap(Expression, Expression)
   | finish(result: Expression)
+
+// The values of a `for` loop, which include both ends.
+pub data Range { name: Text, first: Expression, last: Expression, is_downward: Bool }
 
 pub fn parse(source: Str) -> Recipe {
   var input = Tokens(source)
@@ -40,7 +47,11 @@ fn parse_recipe(edit input: Tokens) -> Recipe {
 }
 
 fn parse_declaration(edit input: Tokens) -> Declaration {
-  if not input.eat("results") { fail input.expected("`results FIRST to LAST`") }
+  if input.eat("shuffle") { return :shuffle(parse_expression(edit input)) }
+  if not input.eat("results") {
+    fail input.expected("`results FIRST to LAST` or `shuffle COUNT`")
+  }
+
   first = parse_expression(edit input)
   input.demand("to")
   :results(first, parse_expression(edit input))
@@ -84,6 +95,12 @@ fn parse_statement(edit input: Tokens) -> Statement {
   } else if input.eat("reject") {
     rejection = Statement { kind: :reject, line }
     if input.eat("if") { :branch(parse_expression(edit input), [rejection], []) } else { :reject }
+  } else if input.eat("for") {
+    parse_repeat(edit input)
+  } else if input.eat("swap") {
+    first = parse_expression(edit input)
+    input.demand(",")
+    :swap(first, parse_expression(edit input))
   } else if input.eat("return") {
     :finish(parse_expression(edit input))
   } else if input.eat("const") {
@@ -120,4 +137,14 @@ fn parse_retry(edit input: Tokens) -> Kind {
   }
 
   :retry(tries, attempt, parse_block(edit input))
+}
+
+fn parse_repeat(edit input: Tokens) -> Kind {
+  name = parse_name(edit input)
+  input.demand("from")
+  first = parse_expression(edit input)
+  is_downward = input.eat("down")
+  input.demand("to")
+  last = parse_expression(edit input)
+  :repeat(Range { name, first, last, is_downward }, parse_block(edit input))
 }

@@ -22,7 +22,7 @@ test "`else if` is a branch inside an `else`" {
 
 test "a mistake names its line" {
   expect complaint("")
-    == "line 1: expected `results FIRST to LAST`, but found the end of the recipe"
+    == "line 1: expected `results FIRST to LAST` or `shuffle COUNT`, but found the end of the recipe"
   expect complaint("results 0 to 1\nreturn 1 2")
     == "line 2: expected the end of the line, but found `2`"
   expect complaint("results 0 to 1\nif 1 \{\n")

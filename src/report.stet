@@ -3,7 +3,7 @@ import ./counter { Count }
 import ./fraction { Fraction }
 import ./number { Number, one }
 import ./odds { Odds }
-import ./program { Outcomes }
+import ./outcomes { Outcomes }
 
 // How many of the results that tie for most or least likely are named.
 const examples_shown = 6

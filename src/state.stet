@@ -3,10 +3,17 @@
 import ./budget
 import ./number { Number }
 import ./program { Operand, Slot }
+import ./refusal { mistake }
 
-pub type State { values: List<Number?> }
+// `items` is the current order of a shuffle.
+pub type State { values: List<Number?>, pub readonly items: List<u8> = [] }
 
-pub fn State.new(slot_count: Size) -> State { State { values: List.filled(slot_count, none) } }
+pub fn State.new(slot_count: Size, item_count: Size) -> State {
+  State {
+    values: List.filled(slot_count, none),
+    items: List.filled_by(item_count, item => u8(item)),
+  }
+}
 
 pub fn State.get(self, operand: Operand) -> Number {
   match operand {
@@ -18,6 +25,15 @@ pub fn State.get(self, operand: Operand) -> Number {
 
 pub fn State.set(edit self, slot: Slot, take value: Number) { @values[slot] = value }
 
+pub fn State.swap(edit self, first: Number, second: Number) {
+  @items.swap(@position(first), @position(second))
+}
+
+fn State.position(self, n: Number) -> Size {
+  if n.to_int() is some(at) and 0 <= at < @items.size { return at }
+  fail mistake("this can swap position {n}, but the positions are 0 to {@items.size - 1}")
+}
+
 // Drops the values that won't be read again, so that they don't keep states apart.
 pub fn State.forget(edit self, live: [Bool]) {
   for slot, is_live in live {
@@ -25,7 +41,7 @@ pub fn State.forget(edit self, live: [Bool]) {
   }
 }
 
-// Returns a state with just the wanted slots.
+// Returns a state with just the wanted slots, and no items.
 pub fn State.only(self, wanted: [Bool]) -> State {
   State {
     values: List.filled_by(@values.size, slot => if wanted[slot] { @values[slot] } else { none }),
@@ -34,7 +50,9 @@ pub fn State.only(self, wanted: [Bool]) -> State {
 
 // Returns what it costs to copy or compare the state.
 pub fn State.steps(self) -> Size {
-  @values.size + @values.sum(value => if value is some(n) { budget.arithmetic_steps(n) } else { 0 })
+  @values.size
+    + @items.size / 4
+    + @values.sum(value => if value is some(n) { budget.arithmetic_steps(n) } else { 0 })
 }
 
 // Takes on the values that an attempt of a retry loop left.
