@@ -1,0 +1,278 @@
+// Compares the counter with a slow model, which runs a made-up recipe on every string of bits. The
+// model has its own syntax tree and its own arithmetic, and calls none of the program's code.
+import random
+import ./budget { Budget }
+import ./compiler
+import ./counter { Count }
+import ./fraction { Fraction }
+import ./number { Number }
+import ./refusal { Refusal }
+
+type Formula = x | y | shared | constant(Int) | operation(Text, Formula, Formula)
+
+// The recipe draws x and y, sets `shared`, and rejects on `rejection`. If `draws_y_once`, y is
+// drawn before the loop, which is then a capped one.
+data Sketch {
+  x_bits: Size,
+  y_bits: Size,
+  draws_y_once: Bool,
+  tries: Size?,
+  shared: Formula,
+  rejection: Formula,
+  result: Formula,
+  fallback: Formula,
+}
+
+fn Formula.text(self) -> Text {
+  match self {
+    :x => "x"
+    :y => "y"
+    :shared => "v"
+    :constant(n) => "({n})"
+    :operation(symbol, left, right) => "({left.text()} {symbol} {right.text()})"
+  }
+}
+
+fn Sketch.source(self, first: i128, last: i128) -> Text {
+  draw_y = "y = bits({@y_bits})"
+  attempt = """
+    \{
+      x = bits({@x_bits}); {if @draws_y_once { "" } else { draw_y }}
+      v = {@shared.text()}
+      reject if {@rejection.text()}
+    }
+    """
+  retry = if @tries is some(tries) {
+    "try {tries} times {attempt} fallback \{ return {@fallback.text()} }"
+  } else {
+    "try forever {attempt}"
+  }
+
+  before = if @draws_y_once { draw_y } else { "" }
+  "results {first} to {last}\n{before}\n{retry}\nreturn {@result.text()}"
+}
+
+// Returns none if the formula goes wrong.
+fn Formula.value(self, x: i128, y: i128, shared: i128) -> i128? {
+  match self {
+    :x => x
+    :y => y
+    :shared => shared
+    :constant(n) => n
+    :operation(symbol, left, right) => {
+      a = try left.value(x, y, shared)
+      if symbol == "and" and a == 0 { return 0 }
+      if symbol == "or" and a != 0 { return 1 }
+      operate(symbol, a, try right.value(x, y, shared))
+    }
+  }
+}
+
+fn operate(symbol: Str, a: i128, b: i128) -> i128? {
+  if symbol is "/" | "%" and (a < 0 or b <= 0) { return none }
+  match symbol {
+    "+" => a + b
+    "-" => a - b
+    "*" => a * b
+    "/" => a / b
+    "%" => a % b
+    "&" => a & b
+    "|" => a | b
+    "xor" => a ^ b
+    "<<" => a * (1 << Int(b))
+    ">>" => a >> Int(b)
+    "<" => Int(a < b)
+    "<=" => Int(a <= b)
+    ">" => Int(a > b)
+    ">=" => Int(a >= b)
+    "==" => Int(a == b)
+    "!=" => Int(a != b)
+    "and" | "or" => Int(b != 0)
+    else => panic("no such operator")
+  }
+}
+
+// How many strings of bits gave each result, and how many bits were read for all of them.
+data Tallies { inputs: Map<i128, Int> = Map(), bits_read: Int = 0 }
+
+// Returns none if the recipe goes wrong on some input, or never ends. An uncapped loop gets one
+// attempt, and the strings that it rejects give no result.
+fn Sketch.run_on_every_input(self) -> Tallies? {
+  tries = @tries else 1
+  length = tries * @x_bits + (if @draws_y_once { 1 } else { tries }) * @y_bits
+  var tallies = Tallies {}
+  for string in 0..(1 << length) {
+    var used = 0, y = 0
+    for attempt in 1..=tries {
+      x = (string >> used) % (1 << @x_bits)
+      used += @x_bits
+      if attempt == 1 or not @draws_y_once {
+        y = (string >> used) % (1 << @y_bits)
+        used += @y_bits
+      }
+
+      shared = try @shared.value(x, y, 0)
+      if try @rejection.value(x, y, shared) == 0 {
+        tallies.inputs.increment(try @result.value(x, y, shared))
+        break
+      }
+
+      if attempt == @tries { tallies.inputs.increment(try @fallback.value(x, y, shared)) }
+    }
+
+    tallies.bits_read += used
+  }
+
+  if tallies.inputs.is_empty() { none } else { tallies }
+}
+
+fn pick(edit rng: random.Rng, symbols: Str) -> Text {
+  rng.choice(symbols.words().list()) else panic("there are symbols")
+}
+
+fn some_constant(edit rng: random.Rng) -> Formula {
+  :constant(match rng.below(8) {
+    0 => 1 << rng.below(10)
+    1 => (2 << rng.below(9)) - 1
+    2 | 3 => rng.between(1, 600)
+    4 => rng.between(1, 60)
+    else => rng.between(1, 12)
+  })
+}
+
+// Most operations have a constant on their right, as in real recipes.
+fn some_formula(edit rng: random.Rng, depth: Int, leaves: [Formula]) -> Formula {
+  if depth == 0 or rng.below(8) == 0 { return leaves[rng.below(leaves.size)] }
+  left = some_formula(edit rng, depth - 1, leaves)
+  match rng.below(16) {
+    0..=6 => :operation(pick(edit rng, "* * / / % % % & + -"), left, some_constant(edit rng))
+    7 | 8 => :operation(pick(edit rng, ">> >> <<"), left, :constant(rng.below(9)))
+    9 => :operation(pick(edit rng, "& | xor * +"), left, :constant(rng.between(-40, 40)))
+    10 => :operation(pick(edit rng, "- - & | / %"), some_constant(edit rng), left)
+    11 => {
+      high = Formula.operation("<<", left, :constant(rng.between(1, 5)))
+      :operation(pick(edit rng, "| + xor"), high, some_formula(edit rng, depth - 1, leaves))
+    }
+    else => {
+      symbol = pick(edit rng, "+ + + - - * & | xor < %")
+      :operation(symbol, left, some_formula(edit rng, depth - 1, leaves))
+    }
+  }
+}
+
+fn some_condition(edit rng: random.Rng, leaves: [Formula]) -> Formula {
+  if rng.below(8) == 0 { return :constant(0) }
+  if rng.below(5) == 0 {
+    left = some_condition(edit rng, leaves)
+    return :operation(pick(edit rng, "and or"), left, some_condition(edit rng, leaves))
+  }
+
+  left = some_formula(edit rng, rng.below(3), leaves)
+  right = if rng.below(5) == 0 {
+    some_formula(edit rng, 1, leaves)
+  } else {
+    some_constant(edit rng)
+  }
+
+  :operation(pick(edit rng, "< < < <= > >= == !="), left, right)
+}
+
+fn some_sketch(seed: Int) -> Sketch {
+  var rng = random.new(seed)
+  tries: Size? = if rng.below(2) == 0 { none } else { rng.between(1, 3) }
+  room = 10 / (tries else 1)
+  y_bits = if rng.below(2) == 0 { 0 } else { rng.below(room / 2 + 1) }
+  draws: List<Formula> = if y_bits == 0 { [:x] } else { [:x, :y] }
+  leaves: List<Formula> = draws + [:shared, :shared]
+  Sketch {
+    x_bits: room - y_bits - rng.below(2),
+    y_bits,
+    draws_y_once: tries is not none and rng.below(3) == 0,
+    tries,
+    shared: some_formula(edit rng, rng.between(1, 2), draws),
+    rejection: some_condition(edit rng, leaves),
+    result: some_formula(edit rng, rng.between(1, 2), leaves),
+    fallback: some_formula(edit rng, rng.below(3), leaves),
+  }
+}
+
+fn exact(n: i128) -> Number {
+  Number.parse("{n}", 10) else panic("an i128 prints as digits")
+}
+
+fn Fraction.equals(self, numerator: i128, denominator: i128) -> Bool {
+  @numerator.mul(exact(denominator)) == @denominator.mul(exact(numerator))
+}
+
+fn check_count(count: Count, model: Tallies, first: i128, last: i128) {
+  odds = count.odds
+  total = model.inputs.values().sum()
+  expect count.expected_bits.equals(model.bits_read, total)
+  for result, inputs in model.inputs {
+    expect Fraction(odds.weight_of(exact(result)), odds.total).equals(inputs, total)
+  }
+
+  size = last - first + 1
+  missing = size - model.inputs.size
+  var gaps = missing * total
+  for _, inputs in model.inputs { gaps += (inputs * size - total).abs() }
+  expect odds.distance().equals(gaps, 2 * size * total)
+  expect odds.is_uniform() == (missing == 0 and Set.of(model.inputs.values()).size == 1)
+
+  most = model.inputs.values().max() else 0
+  least = if missing > 0 { 0 } else { model.inputs.values().min() else 0 }
+  for (weight, inputs) in [(odds.highest_weight(), most), (odds.lowest_weight(), least)] {
+    expect Fraction(weight, odds.total).equals(inputs, total)
+    tied = model.inputs.filter((_, each) => each == inputs).keys().sorted()
+    expect odds.count_with(weight) == exact(if inputs == 0 { missing } else { tied.size })
+    examples = if inputs == 0 {
+      first_missing(model, first, last)
+    } else {
+      copy tied.first_items(4)
+    }
+
+    expect odds.first_with(weight, 4) == examples.map(exact)
+  }
+}
+
+fn first_missing(model: Tallies, first: i128, last: i128) -> List<i128> {
+  var found = List<i128>(), result = first
+  while found.size < 4 and result <= last {
+    if not model.inputs.has(result) { found.push(result) }
+    result += 1
+  }
+
+  found
+}
+
+fn counted(source: Str) -> Count { counter.count(compiler.compile(source), Budget()) }
+
+fn check_sketch(sketch: Sketch) {
+  model = sketch.run_on_every_input() else {
+    expect counted(sketch.source(-(i128(1) << 120), i128(1) << 120)) fails Refusal {
+      cause: :mistake,
+      ..,
+    }
+
+    return
+  }
+
+  first = model.inputs.keys().min() else 0
+  last = model.inputs.keys().max() else 0
+  check_count(counted(sketch.source(first, last)), model, first, last)
+  if first < last {
+    expect counted(sketch.source(first + 1, last)) fails Refusal { cause: :mistake, .. }
+    expect counted(sketch.source(first, last - 1)) fails Refusal { cause: :mistake, .. }
+  }
+}
+
+test "counts agree with the model" (seed: Int) {
+  set_time_limit(120s)
+  check_sketch(some_sketch(seed))
+}
+
+test "counts agree with the model on a fixed thousand recipes" {
+  set_time_limit(120s)
+  hundred = each(0..10)
+  for seed in hundred * 100..(hundred + 1) * 100 { check_sketch(some_sketch(seed)) }
+}
