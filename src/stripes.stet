@@ -1,0 +1,133 @@
+// Sets of numbers that repeat with a period, such as those whose product with 6 has its low 64 bits
+// in some interval. Such a set is counted and searched by variants of Euclid's algorithm, so the
+// work grows with the length of its numbers, and not with how many it holds.
+import ./budget { arithmetic_steps }
+import ./number { Number, one, zero }
+import ./span { Span }
+
+// Stands for dividing `scale * n + offset` by `divisor`.
+pub data Division { scale: Number, offset: Number, divisor: Number } where divisor.is_positive()
+
+pub fn Division.quotient(self, n: Number) -> Number { @scale.mul(n).add(@offset).div(@divisor) }
+
+pub fn Division.remainder(self, n: Number) -> Number { @scale.mul(n).add(@offset).mod(@divisor) }
+
+// Keeps the numbers whose remainder is in the window.
+pub data Pattern { division: Division, window: Span }
+  where not window.first.is_negative()
+    and not division.divisor.is_below(window.end)
+    and not window.end.is_below(window.first)
+
+pub fn Pattern.keeps_all(self) -> Bool { @window.size() == @division.divisor }
+
+// The numbers of the span that the pattern keeps, or all of them if there's no pattern.
+pub data Stripes { span: Span, pattern: Pattern? = none }
+
+pub fn Stripes.has(self, n: Number) -> Bool {
+  if not @span.has(n) { return false }
+  pattern = @pattern else return true
+  pattern.window.has(pattern.division.remainder(n))
+}
+
+pub fn Stripes.size(self) -> Number {
+  count = @span.size()
+  pattern = @pattern else return count
+  if pattern.keeps_all() { return count }
+
+  // Subtracting the window's end gives a lower quotient than subtracting its start does, by 1,
+  // exactly when the remainder is in the window.
+  Division { scale, offset, divisor } = pattern.division
+  start = scale.mul(@span.first).add(offset)
+  to_first = quotient_sum(count, scale, start.sub(pattern.window.first), divisor)
+  to_first.sub(quotient_sum(count, scale, start.sub(pattern.window.end), divisor))
+}
+
+// Returns the sum of `(scale * i + offset) / divisor`, rounded down, for each i below `count`.
+fn quotient_sum(
+  take count: Number,
+  take scale: Number,
+  take offset: Number,
+  take divisor: Number,
+) -> Number {
+  var sum = zero, sign = one
+  while count.is_positive() {
+    last = count.previous()
+    (whole_scale, slope) = scale.div_mod(divisor)
+    (whole_offset, start) = offset.div_mod(divisor)
+    triangle = count.mul(last).div(Number(2))
+
+    // What's left counts the points under a line whose slope is below 1. That's a whole rectangle,
+    // less the points above the line, which are a shorter sum of the same form with the axes
+    // swapped.
+    height = slope.mul(last).add(start).div(divisor)
+    part = whole_scale.mul(triangle).add(whole_offset.mul(count)).add(height.mul(last))
+    sum = sum.add(part.mul(sign))
+    sign = sign.neg()
+    count = height
+    offset = divisor.sub(start).previous()
+    scale = replace(edit divisor, slope)
+  }
+
+  sum
+}
+
+// Returns the lowest member that isn't below `from`.
+pub fn Stripes.first_from(self, from: Number) -> Number? {
+  var first = from.max(@span.first)
+  if @pattern is some(pattern) {
+    if pattern.window.is_empty() { return none }
+    remainder = pattern.division.remainder(first)
+    if not pattern.window.has(remainder) {
+      Division { scale, divisor, .. } = pattern.division
+      low = pattern.window.first.sub(remainder).mod(divisor)
+      first = first.add(
+        try first_multiple(scale, divisor, low, low.add(pattern.window.size()).previous())
+      )
+    }
+  }
+
+  if @span.has(first) { first } else { none }
+}
+
+pub fn Stripes.first(self) -> Number? { @first_from(@span.first) }
+
+// Returns the lowest k for which `k * stride`, modulo `modulus`, is from `low` to `high`. Those two
+// have to be above 0 and below the modulus.
+fn first_multiple(
+  take stride: Number,
+  take modulus: Number,
+  take low: Number,
+  take high: Number,
+) -> Number? {
+  var levels = List<(Number, Number, Number)>()
+  loop {
+    stride = stride.mod(modulus)
+    if stride.is_zero() { return none }
+    levels.push((stride, modulus, low))
+    if not high.is_below(low.ceil_div(stride).mul(stride)) { break }
+
+    // The first lap strides over the window. Finding the lap that doesn't is a smaller problem of
+    // the same kind.
+    (low, high) = (high.neg().mod(stride), low.neg().mod(stride))
+    swap(edit stride, edit modulus)
+  }
+
+  var laps = zero
+  for (step, lap, target) in reverse levels { laps = lap.mul(laps).add(target).ceil_div(step) }
+  laps
+}
+
+// Returns the number that gives 1 when it's multiplied by `n`, modulo `modulus`. The two can have
+// no common factor.
+pub fn inverse(n: Number, modulus: Number) -> Number {
+  if modulus == one { return zero }
+  first_multiple(n, modulus, one, one) else panic("a number with no common factor has an inverse")
+}
+
+// Returns what it costs to count or search the set.
+pub fn Stripes.steps(self) -> Size {
+  pattern = @pattern else return 1 + arithmetic_steps(@span.end)
+  Division { scale, divisor, .. } = pattern.division
+  rounds = if pattern.keeps_all() { 1 } else { 2 + min(scale.bit_length(), divisor.bit_length()) }
+  rounds * 8 * (1 + arithmetic_steps(divisor) + arithmetic_steps(@span.end))
+}
