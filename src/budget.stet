@@ -1,6 +1,7 @@
 // The limit on a count's work. It's in steps and not in seconds, so that whether a recipe is
 // refused doesn't depend on the machine. Keeping something costs steps too, which bounds the
 // memory.
+import ./fraction { Fraction }
 import ./number { Number }
 import ./refusal { too_large }
 
@@ -19,6 +20,24 @@ pub fn Budget.spend(edit self, steps: Size) {
   }
 
   @left -= steps
+}
+
+// Adds to a key's chance in a table, and pays for that.
+pub fn Budget.accumulate<K: Key + Copy>(
+  edit self,
+  edit chances: Map<K, Fraction>,
+  key: K,
+  chance: Fraction,
+) {
+  from key
+
+  @spend(arithmetic_steps(chance.denominator))
+  if edit chances.get(key) is some(known) {
+    known = known.add(chance)
+  } else {
+    @spend(keeping_steps)
+    chances[key] = chance
+  }
 }
 
 // Refuses at once if there are more cases ahead than could ever be gone through.

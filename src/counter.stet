@@ -9,6 +9,7 @@ import ./refusal { mistake }
 import ./retry
 import ./span { Span }
 import ./state { State }
+import ./stripes { Stripes }
 import ./tally { Tally }
 
 pub data Count { odds: Odds, expected_bits: Fraction }
@@ -168,7 +169,7 @@ fn Counter.step(edit self, edit path: Path, edit run: Run) -> Size? {
         outcomes.rank_of(path.state.items)
       }
 
-      @tally.add(Span.only(result), path.chance, edit @budget)
+      @tally.add(Stripes { span: Span.only(result) }, path.chance, edit @budget)
       return none
     }
   }
@@ -178,14 +179,7 @@ fn Counter.step(edit self, edit path: Path, edit run: Run) -> Size? {
 
 fn Counter.wait(edit self, edit path: Path, edit run: Run) -> Size? {
   path.state.forget(@program.live[path.at])
-  @budget.spend(path.state.steps() + arithmetic_steps(path.chance.denominator))
-  edit states = run.waiting.get_or_insert(path.at, Map())
-  if edit states.get(path.state) is some(known) {
-    known = known.add(path.chance)
-  } else {
-    @budget.spend(keeping_steps)
-    states[path.state] = path.chance
-  }
-
+  @budget.spend(path.state.steps())
+  @budget.accumulate(edit run.waiting.get_or_insert(path.at, Map()), path.state, path.chance)
   none
 }

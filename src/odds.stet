@@ -2,12 +2,13 @@
 import ./fraction { Fraction }
 import ./number { Number, zero }
 import ./span { Span }
+import ./stripes { Stripes }
 
 // Some results that have the same weight.
-pub data Class { members: Span, size: Number, weight: Number }
+pub data Class { members: Stripes, size: Number, weight: Number }
 
-// The classes divide up the declared results, in order, and none is empty. A result's chance is its
-// weight out of `total`.
+// The classes divide up the declared results, and none is empty. They're in the order of their
+// spans, and any two spans are equal or apart. A result's chance is its weight out of `total`.
 pub type Odds {
   pub readonly results: Span,
   pub readonly classes: List<Class>,
@@ -69,11 +70,19 @@ pub fn Odds.first_with(self, weight: Number, limit: Size) -> List<Number> {
   var found = List<Number>()
   for class in @classes {
     if class.weight != weight { continue }
-    var result = class.members.first
-    while found.size < limit and class.members.has(result) {
-      found.push(result)
-      result = result.next()
+    if found.size == limit and found.all(result => result.is_below(class.members.span.first)) {
+      break
     }
+
+    var from = class.members.span.first
+    for _ in 0..limit {
+      member = class.members.first_from(from) else break
+      found.push(member)
+      from = member.next()
+    }
+
+    found.sort_with((a, b) => a.is_below(b))
+    found.truncate(limit)
   }
 
   found
@@ -82,5 +91,8 @@ pub fn Odds.first_with(self, weight: Number, limit: Size) -> List<Number> {
 pub fn Odds.weight_of(self, result: Number) -> Number {
   require @results.has(result)
 
-  @classes[@classes.partition_point(class => not result.is_below(class.members.end))].weight
+  start = @classes.partition_point(class => not result.is_below(class.members.span.end))
+  class = @classes[start..].first_where(class => class.members.has(result))
+    else panic("every result is in a class")
+  class.weight
 }

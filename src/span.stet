@@ -15,3 +15,9 @@ pub fn Span.size(self) -> Number { @end.sub(@first).max(zero) }
 pub fn Span.is_empty(self) -> Bool { not @first.is_below(@end) }
 
 pub fn Span.has(self, n: Number) -> Bool { not n.is_below(@first) and n.is_below(@end) }
+
+pub fn Span.within(self, other: Span) -> Span { Span(@first.max(other.first), @end.min(other.end)) }
+
+pub fn Span.shifted(self, distance: Number) -> Span {
+  Span(@first.add(distance), @end.add(distance))
+}

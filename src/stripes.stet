@@ -18,7 +18,27 @@ pub data Pattern { division: Division, window: Span }
     and not division.divisor.is_below(window.end)
     and not window.end.is_below(window.first)
 
+pub fn Pattern.keeps(self, n: Number) -> Bool { @window.has(@division.remainder(n)) }
+
 pub fn Pattern.keeps_all(self) -> Bool { @window.size() == @division.divisor }
+
+// Returns disjoint patterns that together keep the same numbers. They have no offset, and a scale
+// of at most half the divisor, so that patterns which move in step get equal divisions.
+pub fn Pattern.normalized(self) -> List<Pattern> {
+  divisor = @division.divisor
+  var scale = @division.scale.mod(divisor), first = @window.first.sub(@division.offset)
+  if divisor.sub(scale).is_below(scale) {
+    scale = divisor.sub(scale)
+    first = first.add(@window.size()).previous().neg()
+  }
+
+  division = Division { scale, offset: zero, divisor }
+  window = Span(zero, @window.size()).shifted(first.mod(divisor))
+  [window, window.shifted(divisor.neg())].filter_map(lap => {
+    part = lap.within(Span(zero, divisor))
+    if part.is_empty() { none } else { Pattern { division, window: part } }
+  })
+}
 
 // The numbers of the span that the pattern keeps, or all of them if there's no pattern.
 pub data Stripes { span: Span, pattern: Pattern? = none }
@@ -26,7 +46,7 @@ pub data Stripes { span: Span, pattern: Pattern? = none }
 pub fn Stripes.has(self, n: Number) -> Bool {
   if not @span.has(n) { return false }
   pattern = @pattern else return true
-  pattern.window.has(pattern.division.remainder(n))
+  pattern.keeps(n)
 }
 
 pub fn Stripes.size(self) -> Number {

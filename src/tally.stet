@@ -1,51 +1,89 @@
-// Collects the chances of results, a whole span at a time, and adds them up.
+// Collects the chances of results, a whole set at a time, and adds them up.
 import ./budget { Budget, arithmetic_steps, keeping_steps }
 import ./fraction { Fraction, least_common_multiple }
 import ./number { Number, one, zero }
 import ./odds { Class, Odds }
 import ./span { Span }
+import ./stripes { Division, Pattern, Stripes }
 
-pub type Tally { results: Span, chances: Map<Span, Fraction> = Map() }
+// Each set's chance goes to every one of its members. The patterns in `striped` are normalized.
+pub type Tally {
+  results: Span,
+  solid: Map<Span, Fraction> = Map(),
+  striped: Map<(Span, Pattern), Fraction> = Map(),
+}
 
 pub fn Tally.new(take results: Span) -> Tally { Tally { results } }
 
-// Adds `chance` to each of the members.
-pub fn Tally.add(edit self, take members: Span, take chance: Fraction, edit budget: Budget) {
-  require @results.has(members.first), @results.has(members.last())
+// Adds `chance` to each of the members, which have to be among the declared results.
+pub fn Tally.add(edit self, members: Stripes, chance: Fraction, edit budget: Budget) {
+  span = members.span.within(@results)
+  if span != members.span and (Stripes { ..members, span }).size() != members.size() {
+    panic("results are checked before they're counted")
+  }
 
-  budget.spend(arithmetic_steps(chance.denominator))
-  if edit @chances.get(members) is some(known) {
-    known = known.add(chance)
+  if span.is_empty() or chance.numerator.is_zero() { return }
+  if members.pattern is some(given) and not given.keeps_all() {
+    for pattern in given.normalized() { @add_striped(span, pattern, chance, edit budget) }
   } else {
-    budget.spend(keeping_steps)
-    @chances.put(members, chance)
+    budget.accumulate(edit @solid, span, chance)
   }
 }
 
-// From the result `at` on, the weight is different by `change`.
-data Edge { at: Number, change: Number }
-
-pub fn Tally.odds(self, edit budget: Budget) -> Odds {
-  var total = one
-  for _, chance in @chances {
-    total = least_common_multiple(total, chance.denominator)
-    budget.spend(arithmetic_steps(total))
+fn Tally.add_striped(
+  edit self,
+  span: Span,
+  pattern: Pattern,
+  chance: Fraction,
+  edit budget: Budget,
+) {
+  Division { scale, divisor, .. } = pattern.division
+  if scale != one or divisor.is_below(span.size()) {
+    return budget.accumulate(edit @striped, (span, pattern), chance)
   }
 
-  var edges: List<Edge> = [Edge { at: @results.end, change: zero }]
-  for members, chance in @chances {
+  // No more than two stripes are in the span. As solid spans, they add up with anything.
+  lap = span.first.div(divisor).mul(divisor)
+  for start in [lap, lap.add(divisor)] {
+    stripe = pattern.window.shifted(start).within(span)
+    if not stripe.is_empty() { budget.accumulate(edit @solid, stripe, chance) }
+  }
+}
+
+// From the result `at` on, the weight that solid spans give is different by `change`.
+data Edge { at: Number, change: Number = zero }
+
+// Some weight for the results that a pattern keeps.
+data Share { pattern: Pattern, weight: Number }
+
+pub fn Tally.odds(self, edit budget: Budget) -> Odds {
+  total = @common_total(edit budget)
+  var edges: List<Edge> = [Edge { at: @results.end }], shares = List<(Span, Share)>()
+  for span, chance in @solid {
     budget.spend(arithmetic_steps(total))
     weight = chance.out_of(total)
-    edges.push(Edge { at: members.first, change: weight })
-    edges.push(Edge { at: members.end, change: weight.neg() })
+    edges.push(Edge { at: span.first, change: weight })
+    edges.push(Edge { at: span.end, change: weight.neg() })
+  }
+
+  for (span, pattern), chance in @striped {
+    budget.spend(arithmetic_steps(total))
+    edges.push(Edge { at: span.first })
+    edges.push(Edge { at: span.end })
+    shares.push((span, Share { pattern, weight: chance.out_of(total) }))
   }
 
   edges.sort_with((a, b) => a.at.is_below(b.at))
   var classes = List<Class>(), from = @results.first, weight = zero
-  for edge in edges {
+  for edge in take edges {
     if from.is_below(edge.at) {
-      members = Span(from, edge.at)
-      classes.push(Class { members, size: members.size(), weight })
+      budget.spend(shares.size)
+      covering = shares.filter_map(((span, share)) => if span.has(from) { share } else { none })
+      add_classes(
+        edit classes,
+        Band { span: Span(from, edge.at), weight, shares: covering },
+        edit budget,
+      )
       from = edge.at
     }
 
@@ -53,4 +91,68 @@ pub fn Tally.odds(self, edit budget: Budget) -> Odds {
   }
 
   Odds(@results, classes, total)
+}
+
+fn Tally.common_total(self, edit budget: Budget) -> Number {
+  var total = one
+  for chance in @solid.values() + @striped.values() {
+    total = least_common_multiple(total, chance.denominator)
+    budget.spend(arithmetic_steps(total))
+  }
+
+  total
+}
+
+// The results between two edges. They all have `weight`, and the shares cover the whole span.
+data Band { span: Span, weight: Number, shares: List<Share> }
+
+// Divides a band into sets on which each of its patterns is all or nothing.
+fn add_classes(edit classes: List<Class>, band: Band, edit budget: Budget) {
+  first = band.shares.first() else return add_class(edit classes, band, none, edit budget)
+  division = first.pattern.division
+  if band.shares.all(share => share.pattern.division == division) {
+    var ends = band.shares.flat_map(share => [share.pattern.window.first, share.pattern.window.end])
+    ends.extend([zero, division.divisor])
+    ends.sort_with((a, b) => a.is_below(b))
+    ends.dedup()
+    for at in 1..ends.size {
+      window = Span(ends[at - 1], ends[at])
+      add_class(edit classes, band, Pattern { division, window }, edit budget)
+    }
+
+    return
+  }
+
+  // Unlike patterns only repeat together after a common multiple of their periods.
+  var period = one
+  for share in band.shares {
+    period = least_common_multiple(period, share.pattern.division.divisor).min(band.span.size())
+    if period == band.span.size() { break }
+  }
+
+  budget.foresee(period)
+  var remainder = zero
+  while remainder.is_below(period) {
+    by_period = Division { scale: one, offset: zero, divisor: period }
+    add_class(
+      edit classes,
+      band,
+      Pattern { division: by_period, window: Span.only(remainder) },
+      edit budget,
+    )
+    remainder = remainder.next()
+  }
+}
+
+fn add_class(edit classes: List<Class>, band: Band, take pattern: Pattern?, edit budget: Budget) {
+  members = Stripes { span: band.span, pattern }
+  budget.spend(members.steps() + band.shares.size + keeping_steps)
+  example = members.first() else return
+  var weight = band.weight
+  for share in band.shares {
+    if share.pattern.keeps(example) { weight = weight.add(share.weight) }
+  }
+
+  budget.spend(arithmetic_steps(weight))
+  classes.push(Class { members, size: members.size(), weight })
 }

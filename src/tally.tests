@@ -3,7 +3,7 @@ fn odds_of(result_count: Int, entries: [(Int, Int, Int, Int)]) -> Odds {
   var tally = Tally(Span(zero, Number(result_count))), budget = Budget()
   for (first, end, inputs, out_of) in entries {
     tally.add(
-      Span(Number(first), Number(end)),
+      Stripes { span: Span(Number(first), Number(end)) },
       Fraction(Number(inputs), Number(out_of)),
       edit budget,
     )
@@ -41,4 +41,46 @@ test "a result that never comes out has the weight 0" {
 test "a difference of one input in 2 ** 62 is a bias" {
   half = 1 << 61
   expect not odds_of(2, [(0, 1, half, 2 * half + 1), (1, 2, half + 1, 2 * half + 1)]).is_uniform()
+}
+
+type Small = Int where 0 <= it <= 12
+
+data Piece { first: Small, length: u8, scale: i8, offset: i8, period: Small, ends: (Small, Small) }
+
+test "striped sets add up as their members do" (pieces: List<Piece>, shares_a_period: Bool) {
+  var tally = Tally(Span(zero, Number(270))), budget = Budget(), inputs = List.filled(270, 0)
+  var sets: List<Stripes> = [Stripes { span: Span.only(zero) }]
+  inputs[0] = 1
+  for piece in pieces.first_items(6) {
+    divisor = 1 + if shares_a_period { pieces[0].period } else { piece.period }
+    (a, b) = (min(piece.ends.0, divisor), min(piece.ends.1, divisor))
+    for n in piece.first..piece.first + piece.length {
+      if min(a, b) <= (piece.scale * n + piece.offset).floor_mod(divisor) < max(a, b) {
+        inputs[n] += 1
+      }
+    }
+
+    division = Division {
+      scale: Number(piece.scale),
+      offset: Number(piece.offset),
+      divisor: Number(divisor),
+    }
+
+    sets.push(Stripes {
+      span: Span(Number(piece.first), Number(piece.first + piece.length)),
+      pattern: Pattern { division, window: Span(Number(min(a, b)), Number(max(a, b))) },
+    })
+  }
+
+  for set in sets {
+    tally.add(set, Fraction(one, Number(inputs.sum())), edit budget)
+  }
+
+  odds = tally.odds(edit budget)
+  for result, expected in inputs { expect odds.weight_of(Number(result)) == Number(expected) }
+  for weight in 0..3 {
+    tied = List.filled_by(270, n => n).filter(n => inputs[n] == weight)
+    expect odds.count_with(Number(weight)) == Number(tied.size)
+    expect odds.first_with(Number(weight), 5) == tied.first_items(5).map(n => Number(n))
+  }
 }
