@@ -1,0 +1,159 @@
+// A set of inputs, and the values that a recipe holds for each of them.
+//
+// The inputs are every combination of one member from each source. A value is a formula that's
+// exact on all of them. When an operation has no such formula, the region is split into parts that
+// do.
+import ./number { Number, one, zero }
+import ./program { Slot }
+import ./span { Span }
+import ./stripes { Division, Pattern, Stripes }
+import ./value { Axis, Value }
+
+// No source is empty. A source's division has a positive scale, with no factor in common with its
+// divisor.
+pub type Region { pub readonly sources: List<Stripes> = [], pub readonly values: List<Value?> }
+
+pub fn Region.new(slot_count: Size) -> Region { Region { values: List.filled(slot_count, none) } }
+
+pub fn Region.set(edit self, slot: Slot, take value: Value) { @values[slot] = value }
+
+// Adds a source, and returns the value of its input.
+pub fn Region.draw(edit self, take inputs: Span) -> Value {
+  require not inputs.is_empty()
+
+  @sources.push(Stripes { span: inputs })
+  Value.along(@sources.size - 1)
+}
+
+pub fn Region.input_count(self) -> Number {
+  var count = one
+  for source in @sources { count = count.mul(source.size()) }
+  count
+}
+
+pub fn Region.pattern(self, source: Size) -> Pattern {
+  @sources[source].pattern else panic("only a divided source has a quotient and a remainder")
+}
+
+// Returns a span that holds every number which the axis takes, and perhaps some others.
+pub fn Region.range(self, axis: Axis) -> Span {
+  span = @sources[axis.source].span
+  match axis.part {
+    :input => span
+    :quotient => {
+      division = @pattern(axis.source).division
+      Span(division.quotient(span.first), division.quotient(span.last()).next())
+    }
+    :remainder => @pattern(axis.source).window
+  }
+}
+
+// Returns a span that holds every number which the value takes, and perhaps some others.
+pub fn Region.bounds(self, value: Value) -> Span {
+  var low = value.constant, high = value.constant
+  for term in value.terms {
+    range = @range(term.axis)
+    (a, b) = (term.factor.mul(range.first), term.factor.mul(range.last()))
+    low = low.add(a.min(b))
+    high = high.add(a.max(b))
+  }
+
+  Span(low, high.next())
+}
+
+// Returns the value at one of the region's inputs, which is the same input for every value.
+pub fn Region.example(self, value: Value) -> Number {
+  @value_at(value, @sources.map(source => source.first() else panic("no source is empty")))
+}
+
+fn Region.value_at(self, value: Value, inputs: [Number]) -> Number {
+  var sum = value.constant
+  for term in value.terms {
+    source = term.axis.source
+    along = match term.axis.part {
+      :input => inputs[source]
+      :quotient => @pattern(source).division.quotient(inputs[source])
+      :remainder => @pattern(source).division.remainder(inputs[source])
+    }
+
+    sum = sum.add(term.factor.mul(along))
+  }
+
+  sum
+}
+
+// A source's input, quotient and remainder are related, so a value has many formulas. This returns
+// one that uses a single axis of each source, where there is one.
+pub fn Region.simplified(self, take value: Value) -> Value {
+  for source, stripes in @sources {
+    pattern = stripes.pattern else continue
+    if value.terms.count(term => term.axis.source == source) < 2 { continue }
+    Division { scale, offset, divisor } = pattern.division
+
+    // This is 0 at every input, so any multiple of it can be added.
+    nothing = Value.along(source)
+      .times(scale)
+      .plus(offset)
+      .sub(Value.along(source, :quotient).times(divisor))
+      .sub(Value.along(source, :remainder))
+    value = value.add(nothing.times(value.factor(source, :remainder)))
+    by_remainder = value.sub(nothing.times(value.factor(source).div(scale)))
+    if by_remainder.terms.count(term => term.axis.source == source) == 1 { value = by_remainder }
+  }
+
+  value
+}
+
+// Drops the values that won't be read again, and the sources that no other value depends on, so
+// that they don't keep regions apart. Returns how many of the old inputs each new one stands for.
+pub fn Region.forget(edit self, live: [Bool]) -> Number {
+  for slot, is_live in live {
+    if not is_live { @values[slot] = none }
+  }
+
+  var merged = one
+  for source in reverse 0..@sources.size {
+    if not @uses(axis => axis.source == source) {
+      merged = merged.mul(@sources.remove(source).size())
+      for edit held in @values {
+        if edit held is some(value) {
+          value.renumber(other => if other > source { other - 1 } else { other })
+        }
+      }
+    } else if @sources[source].pattern is some(pattern) and pattern.keeps_all() {
+      if not @uses(axis => axis.source == source and axis.part != :input) {
+        @sources[source].pattern = none
+      }
+    }
+  }
+
+  merged
+}
+
+fn Region.uses(self, is_wanted: fn(Axis) -> Bool) -> Bool {
+  @values.any(held => held is some(value) and value.terms.any(term => is_wanted(term.axis)))
+}
+
+// Combines the region with an independent one, whose values replace any in the same slots.
+pub fn Region.adopt(edit self, other: Region) {
+  shift = @sources.size
+  @sources.extend(other.sources)
+  for slot, held in other.values {
+    var value = held else continue
+    value.renumber(source => source + shift)
+    @values[slot] = value
+  }
+}
+
+// Returns what it costs to copy, compare or count the region.
+pub fn Region.steps(self) -> Size {
+  @values.sum(held => if held is some(value) { 1 + value.steps() } else { 1 })
+    + @sources.sum(source => source.steps())
+}
+
+// Gives an undivided source a quotient and a remainder.
+pub fn Region.divide(edit self, source: Size, take division: Division) {
+  require @sources[source].pattern is none, division.scale.is_positive()
+
+  @sources[source].pattern = Pattern { window: Span(zero, division.divisor), division }
+}
