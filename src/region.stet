@@ -3,6 +3,8 @@
 // The inputs are every combination of one member from each source. A value is a formula that's
 // exact on all of them. When an operation has no such formula, the region is split into parts that
 // do.
+part region_splits
+
 import ./number { Number, one, zero }
 import ./program { Slot }
 import ./span { Span }

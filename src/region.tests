@@ -32,3 +32,76 @@ test "what nothing reads is forgotten, and its inputs are merged" {
   expect region.forget([false, true, false]) == Number(20)
   expect region == other
 }
+
+// Returns the values at each input of each region, in sorted order.
+fn rows(regions: [Region]) -> List<Text> {
+  regions
+    .flat_map(region => {
+      var combinations: List<List<Number>> = [[]]
+      for source in region.sources {
+        var members = List<Number>()
+        while source.first_from(members.last().map(n => n.next()) else source.span.first)
+            is some(member) {
+          members.push(member)
+        }
+
+        expect not members.is_empty()
+        combinations = combinations.flat_map(inputs => members.map(member => inputs + [member]))
+      }
+
+      combinations.map(
+        inputs => "{region.values.filter_map(held => held.map(value => region.value_at(value, inputs)))}"
+      )
+    })
+    .sorted()
+}
+
+type Small = Int where 1 <= it <= 24
+
+test "every split keeps each input once, with its values" (
+  first: i8,
+  length: Small,
+  scale: Small,
+  offset: i8,
+  divisor: Small,
+  ends: (u8, u8),
+) {
+  var whole = Region(3)
+  x = whole.draw(Span(Number(first), Number(first + 3 * length)))
+  coprime = if scale.gcd(divisor) == 1 and scale % 2 == 1 { scale } else { 1 }
+  whole.divide(0, Division {
+    scale: Number(coprime),
+    offset: Number(offset),
+    divisor: Number(divisor),
+  })
+
+  for slot, value in [x, Value.along(0, :quotient), Value.along(0, :remainder)] {
+    whole.set(slot, value)
+  }
+
+  remainder = Axis { source: 0, part: :remainder }
+  regions = whole.cut(remainder, Number(ends.0 % divisor))
+    .flat_map(part => part.cut(remainder, Number(ends.1 % divisor)))
+  expect rows(regions) == rows([whole])
+  for region in regions {
+    if coprime == 1 { expect rows(region.unzipped(0)) == rows([region]) }
+    for part in value.Part.all {
+      axis = Axis { source: 0, part }
+      range = region.range(axis)
+      numbers = List.filled_by(range.size().to_int() else 0, at => range.first.add(Number(at)))
+      expect rows(numbers.filter_map(n => region.fixed(axis, n))) == rows([region])
+      expect rows(region.cut(axis, numbers[numbers.size / 2])) == rows([region])
+    }
+  }
+}
+
+test "two sources are joined only if they're used as the digits of one number" {
+  var region = Region(2)
+  high = region.draw(Span(Number(2), Number(5)))
+  low = region.draw(Span(one, Number(7)))
+  region.set(0, high.times(Number(12)).add(low.times(Number(2))))
+  expect not region.can_join(1, 0)
+  expect rows([region.joined(0, 1)]) == rows([region])
+  region.set(1, low)
+  expect not region.can_join(0, 1)
+}

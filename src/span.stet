@@ -21,3 +21,9 @@ pub fn Span.within(self, other: Span) -> Span { Span(@first.max(other.first), @e
 pub fn Span.shifted(self, distance: Number) -> Span {
   Span(@first.add(distance), @end.add(distance))
 }
+
+// Returns the numbers below `at`, and the rest.
+pub fn Span.cut(self, at: Number) -> List<Span> {
+  middle = at.max(@first).min(@end)
+  [Span(@first, middle), Span(middle, @end)]
+}

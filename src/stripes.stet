@@ -12,6 +12,13 @@ pub fn Division.quotient(self, n: Number) -> Number { @scale.mul(n).add(@offset)
 
 pub fn Division.remainder(self, n: Number) -> Number { @scale.mul(n).add(@offset).mod(@divisor) }
 
+// Returns the lowest number whose quotient and remainder are these, or come after them.
+pub fn Division.first_reaching(self, quotient: Number, remainder: Number) -> Number {
+  require @scale.is_positive()
+
+  quotient.mul(@divisor).add(remainder).sub(@offset).ceil_div(@scale)
+}
+
 // Keeps the numbers whose remainder is in the window.
 pub data Pattern { division: Division, window: Span }
   where not window.first.is_negative()
@@ -21,6 +28,14 @@ pub data Pattern { division: Division, window: Span }
 pub fn Pattern.keeps(self, n: Number) -> Bool { @window.has(@division.remainder(n)) }
 
 pub fn Pattern.keeps_all(self) -> Bool { @window.size() == @division.divisor }
+
+// Returns the numbers that are kept and have this quotient.
+pub fn Pattern.with_quotient(self, quotient: Number) -> Span {
+  Span(
+    @division.first_reaching(quotient, @window.first),
+    @division.first_reaching(quotient, @window.end),
+  )
+}
 
 // Returns disjoint patterns that together keep the same numbers. They have no offset, and a scale
 // of at most half the divisor, so that patterns which move in step get equal divisions.
