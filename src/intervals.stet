@@ -1,0 +1,80 @@
+// The recipe's operators, applied to a whole region of inputs at once. Each function either gives
+// an answer that's exact at every input of the region, or fails with the Split that it needs first.
+import ./number { Number, one, zero }
+import ./operators { Operator, check_size, shift_factor, truth }
+import ./region { Region }
+import ./span { Span }
+import ./split { Split, cheapest, to_fix, to_untangle }
+import ./value { Value }
+
+pub fn apply(region: Region, operator: Operator, left: Value, right: Value) -> Value {
+  if left.terms.is_empty() and right.terms.is_empty() {
+    return Value(operator.apply(left.constant, right.constant))
+  }
+
+  answer = region.simplified(match operator {
+    :equal => Value(truth(is_equal(region, left, right)))
+    :unequal => Value(truth(not is_equal(region, left, right)))
+    :below => Value(truth(is_below(region, left, right)))
+    :at_most => Value(truth(not is_below(region, right, left)))
+    :above => Value(truth(is_below(region, right, left)))
+    :at_least => Value(truth(not is_below(region, left, right)))
+    :shift_left => left.times(shift_factor(constant(region, right)))
+    :add => left.add(right)
+    :subtract => left.sub(right)
+    :multiply => product(region, left, right)
+    :bit_or | :bit_xor | :bit_and | :shift_right | :divide | :remainder | :power =>
+      Value(operator.apply(constant(region, left), constant(region, right)))
+  })
+
+  check_size(answer.constant)
+  for term in answer.terms { check_size(term.factor) }
+  answer
+}
+
+// Returns the one number that a value is.
+pub fn constant(region: Region, value: Value) -> Number {
+  if not value.terms.is_empty() { fail to_fix(region, value) }
+  value.constant
+}
+
+fn product(region: Region, left: Value, right: Value) -> Value {
+  if left.terms.is_empty() { return right.times(left.constant) }
+  if right.terms.is_empty() { return left.times(right.constant) }
+  fail cheapest(region, [to_fix(region, left), to_fix(region, right)])
+}
+
+pub fn is_equal(region: Region, left: Value, right: Value) -> Bool {
+  not is_below(region, left, right) and not is_below(region, right, left)
+}
+
+pub fn is_below(region: Region, left: Value, right: Value) -> Bool {
+  if left.terms.is_empty() and right.terms.is_empty() {
+    return left.constant.is_below(right.constant)
+  }
+
+  difference = region.simplified(left.sub(right))
+  bounds = region.bounds(difference)
+  if bounds.last().is_negative() { return true }
+  if not bounds.first.is_negative() { return false }
+
+  // Near the ends of an axis, the sign may be settled whatever the other axes are. Those ends are
+  // cut off if they're at least half of it, since thinner slices could go on almost forever.
+  for term in difference.terms {
+    others = region.bounds(difference.without(other => other.axis == term.axis))
+    (a, b) = (sign_change(term.factor, others.first), sign_change(term.factor, others.last()))
+    range = region.range(term.axis)
+    unsettled = Span(a.min(b), a.max(b)).within(range)
+    if range.size().is_below(unsettled.size().mul(Number(2))) { continue }
+    for at in [a, b] {
+      if range.first.is_below(at) and at.is_below(range.end) { fail Split.cut(term.axis, at) }
+    }
+  }
+
+  fail to_untangle(region, difference)
+}
+
+// Returns the n at which `factor * n + offset` stops or starts being negative.
+fn sign_change(factor: Number, offset: Number) -> Number {
+  if factor.is_positive() { offset.neg().ceil_div(factor) } else { offset.div(factor.neg()).next() }
+}
