@@ -14,10 +14,11 @@ import ./report
 data Options {
   recipe: cli.FileOrDash,                  // the recipe's file, or - for standard input
   each: Bool,                              // also list every result with its weight
+  method: counter.Method?,                 // count in this way, whatever the size of the recipe
   max_steps: Size = budget.default_steps,  // refuse a recipe that takes more steps than this
 }
 
-Options is cli.Cli { recipe as "RECIPE" }
+Options is cli.Cli { recipe as "RECIPE", method as "--method" }
 
 table Exit    | code: u8 {
   uniform     | 0
@@ -40,7 +41,8 @@ fn read_recipe(file: cli.FileOrDash) -> Text {
 
 fn run(options: Options) -> Exit {
   program = compiler.compile(read_recipe(options.recipe))
-  count = counter.count(program, Budget(options.max_steps))
+  method = options.method else counter.best_method(program)
+  count = counter.count(program, method, Budget(options.max_steps))
   io.with_stdout(add => {
     add(report.summary(count, program.outcomes))
     if options.each {

@@ -10,6 +10,7 @@ test "a biased recipe is reported, and exits with 1" with scenarios {
   expected = """
     verdict        biased
     results        1 to 6 (6 in all)
+    counted by     enumeration
     total weight   256
     most likely    1, 2, 3, 4
                    weight 43 each, chance 43/256 (about 0.167969)
@@ -30,6 +31,7 @@ test "a uniform recipe is reported, and exits with 0" with scenarios {
   expected = """
     verdict        uniform
     results        0 to 3 (4 in all)
+    counted by     enumeration
     total weight   32
     most likely    all of them
                    weight 8 each, chance 1/4 (0.25)

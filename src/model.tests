@@ -3,7 +3,7 @@
 import random
 import ./budget { Budget }
 import ./compiler
-import ./counter { Count }
+import ./counter { Count, Method }
 import ./fraction { Fraction }
 import ./number { Number }
 import ./refusal { Refusal }
@@ -245,11 +245,13 @@ fn first_missing(model: Tallies, first: i128, last: i128) -> List<i128> {
   found
 }
 
-fn counted(source: Str) -> Count { counter.count(compiler.compile(source), Budget()) }
+fn counted(source: Str, method: Method) -> Count {
+  counter.count(compiler.compile(source), method, Budget(5_000_000))
+}
 
-fn check_sketch(sketch: Sketch) {
+fn check_sketch(sketch: Sketch, method: Method) {
   model = sketch.run_on_every_input() else {
-    expect counted(sketch.source(-(i128(1) << 120), i128(1) << 120)) fails Refusal {
+    expect counted(sketch.source(-(i128(1) << 120), i128(1) << 120), method) fails Refusal {
       cause: :mistake,
       ..,
     }
@@ -259,20 +261,20 @@ fn check_sketch(sketch: Sketch) {
 
   first = model.inputs.keys().min() else 0
   last = model.inputs.keys().max() else 0
-  check_count(counted(sketch.source(first, last)), model, first, last)
+  check_count(counted(sketch.source(first, last), method), model, first, last)
   if first < last {
-    expect counted(sketch.source(first + 1, last)) fails Refusal { cause: :mistake, .. }
-    expect counted(sketch.source(first, last - 1)) fails Refusal { cause: :mistake, .. }
+    expect counted(sketch.source(first + 1, last), method) fails Refusal { cause: :mistake, .. }
+    expect counted(sketch.source(first, last - 1), method) fails Refusal { cause: :mistake, .. }
   }
 }
 
-test "counts agree with the model" (seed: Int) {
+test "counts agree with the model" (seed: Int, method: Method) {
   set_time_limit(120s)
-  check_sketch(some_sketch(seed))
+  check_sketch(some_sketch(seed), method)
 }
 
-test "counts agree with the model on a fixed thousand recipes" {
+test "counts agree with the model on a fixed thousand recipes" (method: Method) {
   set_time_limit(120s)
   hundred = each(0..10)
-  for seed in hundred * 100..(hundred + 1) * 100 { check_sketch(some_sketch(seed)) }
+  for seed in hundred * 100..(hundred + 1) * 100 { check_sketch(some_sketch(seed), method) }
 }

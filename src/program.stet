@@ -38,13 +38,16 @@ pub fn Action.target(self) -> Slot? {
   }
 }
 
-pub fn Action.reads(self, slot: Slot) -> Bool {
-  match self {
-    :set(_, operand) | :jump_if_zero(operand, _) | :finish(operand) => operand == :slot(slot)
-    :compute(_, _, left, right) | :swap(left, right) => left == :slot(slot) or right == :slot(slot)
-    :record(result) => result == slot
-    :draw(_, _) | :jump(_) | :retry(_) | :end_without_result => false
+// Returns the slots that the action reads.
+fn Action.inputs(self) -> List<Slot> {
+  operands: List<Operand> = match self {
+    :set(_, operand) | :jump_if_zero(operand, _) | :finish(operand) => [operand]
+    :compute(_, _, left, right) | :swap(left, right) => [left, right]
+    :record(some(result)) => [:slot(result)]
+    :draw(_, _) | :jump(_) | :retry(_) | :end_without_result | :record(none) => []
   }
+
+  operands.filter_map(operand => if operand is :slot(slot) { slot } else { none })
 }
 
 // `live[at][slot]` says whether the slot may be read again, just before instruction `at`.
@@ -53,6 +56,8 @@ pub type Program {
   pub readonly code: List<Instruction>,
   pub readonly slot_count: Size,
   pub readonly live: List<List<Bool>>,
+  // For the position of each retry loop, the slots from before it that its attempts read.
+  pub readonly read_by_attempt: Map<Size, List<Slot>>,
 }
 
 pub fn Program.new(
@@ -61,15 +66,21 @@ pub fn Program.new(
   slot_count: Size,
 ) -> Program {
   var live = List.filled(code.size, List.filled(slot_count, false))
+  var read_by_attempt = Map<Size, List<Slot>>()
   for at, instruction in reverse code {
-    action = instruction.action
     next = successors(code, at)
-    live[at] = List.filled_by(slot_count, slot => {
-      action.reads(slot) or (action.target() != slot and next.any(later => live[later][slot]))
-    })
+    var row = List.filled_by(slot_count, slot => next.any(later => live[later][slot]))
+    if instruction.action.target() is some(slot) { row[slot] = false }
+    for slot in instruction.action.inputs() { row[slot] = true }
+    if instruction.action is :retry(retry) {
+      inputs = Set.of(code[at..retry.until].flat_map(inner => inner.action.inputs()))
+      read_by_attempt[at] = inputs.keys().filter(slot => row[slot])
+    }
+
+    live[at] = row
   }
 
-  Program { outcomes, code, slot_count, live }
+  Program { outcomes, code, slot_count, live, read_by_attempt }
 }
 
 fn successors(code: [Instruction], at: Size) -> List<Size> {
@@ -85,17 +96,10 @@ fn successors(code: [Instruction], at: Size) -> List<Size> {
 // Returns a line that may read the value which `slot` has just before instruction `from`.
 pub fn Program.line_that_reads(self, slot: Slot, from: Size) -> Int {
   var at = from
-  while not @code[at].action.reads(slot) {
+  while not @code[at].action.inputs().has(slot) {
     at = successors(@code, at).first_where(next => @live[next][slot])
       else panic("a live slot is read on some path")
   }
 
   @code[at].line
-}
-
-// Says, for each slot, whether an attempt of the loop at `at` reads a value from before the loop.
-pub fn Program.read_by_attempt(self, at: Size, retry: Retry) -> List<Bool> {
-  List.filled_by(@slot_count, slot => {
-    @live[at][slot] and @code[at..retry.until].any(instruction => instruction.action.reads(slot))
-  })
 }

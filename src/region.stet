@@ -152,10 +152,3 @@ pub fn Region.steps(self) -> Size {
   @values.sum(held => if held is some(value) { 1 + value.steps() } else { 1 })
     + @sources.sum(source => source.steps())
 }
-
-// Gives an undivided source a quotient and a remainder.
-pub fn Region.divide(edit self, source: Size, take division: Division) {
-  require @sources[source].pattern is none, division.scale.is_positive()
-
-  @sources[source].pattern = Pattern { window: Span(zero, division.divisor), division }
-}

@@ -2,7 +2,7 @@
 fn divided() -> Region {
   var region = Region(3)
   x = region.draw(Span(zero, Number(20)))
-  region.divide(0, Division { scale: Number(3), offset: one, divisor: Number(8) })
+  region = region.divided(0, Division { scale: Number(3), offset: one, divisor: Number(8) })
   for slot, value in [x, Value.along(0, :quotient), Value.along(0, :remainder)] {
     region.set(slot, value)
   }
@@ -69,7 +69,7 @@ test "every split keeps each input once, with its values" (
   var whole = Region(3)
   x = whole.draw(Span(Number(first), Number(first + 3 * length)))
   coprime = if scale.gcd(divisor) == 1 and scale % 2 == 1 { scale } else { 1 }
-  whole.divide(0, Division {
+  whole = whole.divided(0, Division {
     scale: Number(coprime),
     offset: Number(offset),
     divisor: Number(divisor),

@@ -52,6 +52,15 @@ pub fn Region.fixed(self, axis: Axis, n: Number) -> Region? {
   }
 }
 
+// Gives an undivided source a quotient and a remainder.
+pub fn Region.divided(self, source: Size, division: Division) -> Region {
+  require @sources[source].pattern is none, division.scale.is_positive()
+
+  var whole = copy self
+  whole.sources[source].pattern = Pattern { division, window: Span(zero, division.divisor) }
+  whole
+}
+
 // Turns the quotient and the remainder of a source into two independent sources, so that each can
 // be divided again. That takes up to three parts, since the first and last quotients may lack some
 // remainders.

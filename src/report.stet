@@ -17,6 +17,7 @@ pub fn summary(count: Count, outcomes: Outcomes) -> Text {
   [
     row("verdict", verdict(odds)),
     row("results", outcomes.describe()),
+    row("counted by", count.method.title),
     row("total weight", "{odds.total}"),
     extreme("most likely", odds.highest_weight(), odds, outcomes),
     extreme("least likely", odds.lowest_weight(), odds, outcomes),

@@ -1,63 +1,46 @@
 // What a recipe holds at some point of its run. Inputs that lead to equal states are counted
 // together from there on.
-import ./budget
-import ./number { Number }
+import ./intervals
 import ./program { Operand, Slot }
 import ./refusal { mistake }
+import ./region { Region }
+import ./value { Value }
 
 // `items` is the current order of a shuffle.
-pub type State { values: List<Number?>, pub readonly items: List<u8> = [] }
+pub data State { region: Region, items: List<u8> = [] }
 
 pub fn State.new(slot_count: Size, item_count: Size) -> State {
-  State {
-    values: List.filled(slot_count, none),
-    items: List.filled_by(item_count, item => u8(item)),
-  }
+  State { region: Region(slot_count), items: List.filled_by(item_count, item => u8(item)) }
 }
 
-pub fn State.get(self, operand: Operand) -> Number {
+pub fn State.get(self, operand: Operand) -> Value {
   match operand {
-    :constant(value) => value
-    :slot(slot) =>
-      @values[slot] else panic("the compiler checked that a slot is set before it's read")
+    :constant(n) => Value(n)
+    :slot(slot) => @region.values[slot] else panic("the compiler checked that every slot is set")
   }
 }
 
-pub fn State.set(edit self, slot: Slot, take value: Number) { @values[slot] = value }
-
-pub fn State.swap(edit self, first: Number, second: Number) {
+pub fn State.swap(edit self, first: Value, second: Value) {
   @items.swap(@position(first), @position(second))
 }
 
-fn State.position(self, n: Number) -> Size {
+fn State.position(self, value: Value) -> Size {
+  n = intervals.constant(@region, value)
   if n.to_int() is some(at) and 0 <= at < @items.size { return at }
   fail mistake("this can swap position {n}, but the positions are 0 to {@items.size - 1}")
 }
 
-// Drops the values that won't be read again, so that they don't keep states apart.
-pub fn State.forget(edit self, live: [Bool]) {
-  for slot, is_live in live {
-    if not is_live { @values[slot] = none }
+// Returns a state with no items, and just these slots, which have to hold plain numbers.
+pub fn State.only(self, slots: [Slot]) -> State {
+  var region = Region(@region.values.size)
+  for slot in slots {
+    value = @get(:slot(slot))
+    if not value.terms.is_empty() { panic("the slot holds a plain number") }
+    region.set(slot, value)
   }
-}
 
-// Returns a state with just the wanted slots, and no items.
-pub fn State.only(self, wanted: [Bool]) -> State {
-  State {
-    values: List.filled_by(@values.size, slot => if wanted[slot] { @values[slot] } else { none }),
-  }
+  State { region }
 }
 
 // Returns what it costs to copy or compare the state.
-pub fn State.steps(self) -> Size {
-  @values.size
-    + @items.size / 4
-    + @values.sum(value => if value is some(n) { budget.arithmetic_steps(n) } else { 0 })
-}
-
-// Takes on the values that an attempt of a retry loop left.
-pub fn State.adopt(edit self, other: State) {
-  for slot, value in other.values {
-    if value is some(left) { @values[slot] = left }
-  }
-}
+pub fn State.steps(self) -> Size { @region.steps() + @items.size / 4 }
