@@ -292,8 +292,17 @@ fn Counter.record(edit self, path: Path, slot: Slot?) {
   }
 
   @budget.spend(path.state.steps())
-  for (members, inputs) in spread.spread(path.state.region, result) {
-    @tally.add(members, path.chance.times(inputs), edit @budget)
+  region = path.state.region
+  layers = spread.spread(region, result)
+
+  // A striped set has to be compared with all the others, so a short one is cheaper to list.
+  if layers.any(layer => layer.members.pattern is some(pattern) and not pattern.keeps_all()) {
+    listing = split.to_fix(region, result)
+    if listing.part_count(region).is_below(Number(@tally.striped_count())) { fail listing }
+  }
+
+  for layer in layers {
+    @tally.add(layer.members, path.chance.times(layer.inputs), edit @budget)
   }
 }
 

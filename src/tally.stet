@@ -15,6 +15,8 @@ pub type Tally {
 
 pub fn Tally.new(take results: Span) -> Tally { Tally { results } }
 
+pub fn Tally.striped_count(self) -> Size { @striped.size }
+
 // Adds `chance` to each of the members, which have to be among the declared results.
 pub fn Tally.add(edit self, members: Stripes, chance: Fraction, edit budget: Budget) {
   span = members.span.within(@results)
