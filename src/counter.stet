@@ -292,16 +292,7 @@ fn Counter.record(edit self, path: Path, slot: Slot?) {
   }
 
   @budget.spend(path.state.steps())
-  region = path.state.region
-  layers = spread.spread(region, result)
-
-  // A striped set has to be compared with all the others, so a short one is cheaper to list.
-  if layers.any(layer => layer.members.pattern is some(pattern) and not pattern.keeps_all()) {
-    listing = split.to_fix(region, result)
-    if listing.part_count(region).is_below(Number(@tally.striped_count())) { fail listing }
-  }
-
-  for layer in layers {
+  for layer in spread.spread(path.state.region, result) {
     @tally.add(layer.members, path.chance.times(layer.inputs), edit @budget)
   }
 }

@@ -1,10 +1,11 @@
 // The recipe's operators, applied to a whole region of inputs at once. Each function either gives
 // an answer that's exact at every input of the region, or fails with the Split that it needs first.
 import ./number { Number, one, zero }
-import ./operators { Operator, check_size, shift_factor, truth }
+import ./operators { Operator, check_division, check_size, shift_factor, truth }
 import ./region { Region }
 import ./span { Span }
-import ./split { Split, cheapest, to_fix, to_untangle }
+import ./split { Split, cheapest, to_fix, to_undivide, to_untangle }
+import ./stripes { Division }
 import ./value { Value }
 
 pub fn apply(region: Region, operator: Operator, left: Value, right: Value) -> Value {
@@ -23,7 +24,10 @@ pub fn apply(region: Region, operator: Operator, left: Value, right: Value) -> V
     :add => left.add(right)
     :subtract => left.sub(right)
     :multiply => product(region, left, right)
-    :bit_or | :bit_xor | :bit_and | :shift_right | :divide | :remainder | :power =>
+    :shift_right => quotient(region, left, shift_factor(constant(region, right)))
+    :divide => quotient(region, left, checked_divisor(region, left, right))
+    :remainder => remainder(region, left, checked_divisor(region, left, right))
+    :bit_or | :bit_xor | :bit_and | :power =>
       Value(operator.apply(constant(region, left), constant(region, right)))
   })
 
@@ -77,4 +81,52 @@ pub fn is_below(region: Region, left: Value, right: Value) -> Bool {
 // Returns the n at which `factor * n + offset` stops or starts being negative.
 fn sign_change(factor: Number, offset: Number) -> Number {
   if factor.is_positive() { offset.neg().ceil_div(factor) } else { offset.div(factor.neg()).next() }
+}
+
+fn checked_divisor(region: Region, dividend: Value, divisor: Value) -> Number {
+  // A fault is reported even if the divisor has too many values to go through.
+  if is_below(region, dividend, Value(zero)) or is_below(region, divisor, Value(one)) {
+    check_division(region.example(dividend), region.example(divisor))
+  }
+
+  constant(region, divisor)
+}
+
+fn remainder(region: Region, value: Value, divisor: Number) -> Value {
+  region.simplified(value.sub(quotient(region, value, divisor).times(divisor)))
+}
+
+// Divides by a positive number, and rounds down.
+fn quotient(region: Region, value: Value, divisor: Number) -> Value {
+  if evident_quotient(region, value, divisor) is some(evident) { return evident }
+  (whole, rest) = value.split_multiples(divisor)
+
+  // Dividing by a factor of the divisor first can leave fewer terms, as with the digits of a
+  // number.
+  var largest = zero
+  for term in rest.terms { largest = largest.max(term.factor.abs()) }
+  common = largest.gcd(divisor)
+  if common != one and evident_quotient(region, rest, common) is some(coarse) {
+    return whole.add(quotient(region, coarse, divisor.div(common)))
+  }
+
+  [term] = rest.terms else fail to_untangle(region, rest)
+  source = term.axis.source
+  if term.axis.part != :input { fail to_undivide(region, source) }
+  if term.factor.is_negative() {
+    return whole.sub(quotient(region, rest.neg().plus(divisor.previous()), divisor))
+  }
+
+  division = Division { scale: term.factor, offset: rest.constant, divisor }
+  pattern = region.sources[source].pattern else fail Split.divide(source, division)
+  if pattern.division != division { fail to_undivide(region, source) }
+  whole.add(Value.along(source, :quotient))
+}
+
+// Returns the quotient if the terms that the divisor doesn't go into are too small to change it.
+fn evident_quotient(region: Region, value: Value, divisor: Number) -> Value? {
+  (whole, rest) = value.split_multiples(divisor)
+  bounds = region.bounds(rest)
+  lowest = bounds.first.div(divisor)
+  if lowest == bounds.last().div(divisor) { whole.plus(lowest) } else { none }
 }

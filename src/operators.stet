@@ -73,14 +73,17 @@ pub fn shift_factor(places: Number) -> Number {
   fail oversized()
 }
 
-// Languages round a negative quotient in different ways, and a guess could give a wrong verdict.
 fn divide(dividend: Number, divisor: Number) -> (Number, Number) {
+  check_division(dividend, divisor)
+  dividend.div_mod(divisor)
+}
+
+// Languages round a negative quotient in different ways, and a guess could give a wrong verdict.
+pub fn check_division(dividend: Number, divisor: Number) {
   if divisor.is_zero() { fail mistake("a division can be by zero") }
   if dividend.is_negative() or divisor.is_negative() {
     fail mistake("/ and % take no negative numbers, but can get {dividend} and {divisor} here")
   }
-
-  dividend.div_mod(divisor)
 }
 
 fn power(base: Number, exponent: Number) -> Number {

@@ -15,8 +15,6 @@ pub type Tally {
 
 pub fn Tally.new(take results: Span) -> Tally { Tally { results } }
 
-pub fn Tally.striped_count(self) -> Size { @striped.size }
-
 // Adds `chance` to each of the members, which have to be among the declared results.
 pub fn Tally.add(edit self, members: Stripes, chance: Fraction, edit budget: Budget) {
   span = members.span.within(@results)
@@ -58,7 +56,8 @@ data Edge { at: Number, change: Number = zero }
 // Some weight for the results that a pattern keeps.
 data Share { pattern: Pattern, weight: Number }
 
-pub fn Tally.odds(self, edit budget: Budget) -> Odds {
+pub fn Tally.odds(edit self, edit budget: Budget) -> Odds {
+  @list_short_sets(edit budget)
   total = @common_total(edit budget)
   var edges: List<Edge> = [Edge { at: @results.end }], shares = List<(Span, Share)>()
   for span, chance in @solid {
@@ -93,6 +92,38 @@ pub fn Tally.odds(self, edit budget: Budget) -> Odds {
   }
 
   Odds(@results, classes, total)
+}
+
+// No set with more members than this is listed just because its pattern is unlike another.
+const short_set_size = 1 << 16
+
+// Each striped set has to be compared with the others, over a common period if their patterns are
+// unlike. One that has few members is cheaper to add a member at a time.
+fn Tally.list_short_sets(edit self, edit budget: Budget) {
+  divisions = Set.of(@striped.map(((_, pattern), _) => pattern.division))
+  var period = one
+  if divisions.size > 1 {
+    for division in divisions {
+      period = least_common_multiple(period, division.divisor).min(Number(short_set_size))
+    }
+  }
+
+  threshold = period.max(Number(@striped.size))
+  for ((span, pattern), chance) in replace(edit @striped, Map()).into_list() {
+    members = Stripes { span, pattern }
+    budget.spend(members.steps())
+    if not members.size().is_below(threshold) {
+      @striped.put((span, pattern), chance)
+      continue
+    }
+
+    var from = span.first
+    while members.first_from(from) is some(member) {
+      budget.spend(members.steps())
+      budget.accumulate(edit @solid, Span.only(member), chance)
+      from = member.next()
+    }
+  }
 }
 
 fn Tally.common_total(self, edit budget: Budget) -> Number {

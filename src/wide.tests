@@ -2,6 +2,7 @@
 import ./budget { Budget }
 import ./compiler
 import ./counter { Count }
+import ./number
 
 // The budget is small, so that these fail if they stop being counted in closed form.
 fn counted(source: Str) -> Count {
@@ -22,4 +23,62 @@ test "a wide draw can be scaled and compared" {
     == "1099511627776 of 1, 2199023255553 of 0"
   expect extremes("results 0 to 1; return bits(64) <= 2 ** 63")
     == "1 of 9223372036854775809, 1 of 9223372036854775807"
+}
+
+// 2 ** 64 is 18446743944 * 1000000007 + 582344008.
+const big_prime = "const n = 1_000_000_007; results 0 to n - 1"
+const uneven = "582344008 of 18446743945, 417655999 of 18446743944"
+
+test "a remainder and a product's high half are equally biased" {
+  expect extremes("{big_prime}; return bits(64) % n") == uneven
+  expect extremes("{big_prime}; return bits(64) * n >> 64") == uneven
+  expect extremes("{big_prime}; return (bits(64) * 6364136223846793005 + 1) % n") == uneven
+}
+
+test "rejection makes them uniform, unless it's off by one" {
+  attempt = "{big_prime}; try forever \{ x = bits(64); m = x * n; reject if"
+  expect extremes("{attempt} x < 2 ** 64 % n }; return x % n") == "all 18446743944"
+  expect extremes("{attempt} m % 2 ** 64 < 2 ** 64 % n }; return m >> 64") == "all 18446743944"
+  expect extremes("{attempt} x / (2 ** 64 / n) >= n }; return x / (2 ** 64 / n)")
+    == "all 18446743944"
+  expect extremes("{attempt} x <= 2 ** 64 % n }; return x % n")
+    == "1000000006 of 18446743944, 1 of 18446743943"
+  expect extremes("{attempt} m % 2 ** 64 <= 2 ** 64 % n }; return m >> 64")
+    == "1000000006 of 18446743944, 1 of 18446743943"
+}
+
+test "a quotient can be divided again, as in Java's nextInt" {
+  source = """
+    {big_prime}
+    try forever \{
+      u = bits(48) >> 17
+      r = u % n
+      reject if u - r + n - 1 >= 2 ** 31
+    }
+    return r
+    """
+  expect extremes(source) == "all 262144"
+  expect counted(source).expected_bits.describe() == "51539607552/1000000007 (about 51.5396)"
+}
+
+test "wide draws can drive a shuffle" {
+  swaps = "shuffle 5; for i from 4 down to 1 \{ try forever \{ x = bits(32); reject if"
+  expect counted("{swaps} x < 2 ** 32 % (i + 1) }; swap i, x % (i + 1) }").odds.is_uniform()
+  expect not counted("{swaps} 0 }; swap i, x % (i + 1) }").odds.is_uniform()
+}
+
+test "a fault on one input of a wide draw is found" {
+  _ = counted("results 0 to 5; return bits(64) / (2 ** 64 / 6)") catch e {
+    expect "{e}" == "line 1: this can return 6, but the results are 0 to 5"
+    return
+  }
+
+  expect false
+}
+
+test "results with unlike periods add up" {
+  source = "results 0 to 6 * 2 ** 40 - 1; if bits(1) \{ return bits(41) * 3 }; return bits(40) * 2"
+  odds = counted(source).odds
+  expect [0, 1, 2, 3, 6, 1 << 41].map(n => "{odds.weight_of(number.Number(n))}")
+    == ["3", "0", "2", "1", "3", "0"]
 }
