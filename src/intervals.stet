@@ -1,6 +1,6 @@
 // The recipe's operators, applied to a whole region of inputs at once. Each function either gives
 // an answer that's exact at every input of the region, or fails with the Split that it needs first.
-import ./number { Number, one, zero }
+import ./number { Number, one, power_of_two, zero }
 import ./operators { Operator, check_division, check_size, shift_factor, truth }
 import ./region { Region }
 import ./span { Span }
@@ -27,8 +27,10 @@ pub fn apply(region: Region, operator: Operator, left: Value, right: Value) -> V
     :shift_right => quotient(region, left, shift_factor(constant(region, right)))
     :divide => quotient(region, left, checked_divisor(region, left, right))
     :remainder => remainder(region, left, checked_divisor(region, left, right))
-    :bit_or | :bit_xor | :bit_and | :power =>
-      Value(operator.apply(constant(region, left), constant(region, right)))
+    :bit_and => common_bits(region, left, right)
+    :bit_or => left.add(right).sub(common_bits(region, left, right))
+    :bit_xor => left.add(right).sub(common_bits(region, left, right).times(Number(2)))
+    :power => Value(operator.apply(constant(region, left), constant(region, right)))
   })
 
   check_size(answer.constant)
@@ -129,4 +131,38 @@ fn evident_quotient(region: Region, value: Value, divisor: Number) -> Value? {
   bounds = region.bounds(rest)
   lowest = bounds.first.div(divisor)
   if lowest == bounds.last().div(divisor) { whole.plus(lowest) } else { none }
+}
+
+// Returns `left & right`.
+fn common_bits(region: Region, left: Value, right: Value) -> Value {
+  if fits_below(region, left, right) or fits_below(region, right, left) { return Value(zero) }
+  if right.terms.is_empty() { return masked(region, left, right.constant) }
+  if left.terms.is_empty() { return masked(region, right, left.constant) }
+  fail cheapest(region, [to_fix(region, left), to_fix(region, right)])
+}
+
+// Returns true if all the bits of `low` are known to be below those of `high`.
+fn fits_below(region: Region, low: Value, high: Value) -> Bool {
+  bounds = region.bounds(low)
+  (_, rest) = high.split_multiples(power_of_two(bounds.last().bit_length()))
+  not bounds.first.is_negative() and rest == Value(zero)
+}
+
+// Each run of ones in the mask keeps the difference between two remainders.
+fn masked(region: Region, value: Value, mask: Number) -> Value {
+  if mask.is_negative() {
+    return value.sub(masked(region, value, mask.neg().previous()))
+  }
+
+  var kept = Value(zero), rest = value, runs = mask
+  while not runs.is_zero() {
+    above = power_of_two(runs.bit_length())
+    lowest = power_of_two(above.previous().sub(runs).bit_length())
+    from_top = remainder(region, rest, above)
+    rest = remainder(region, from_top, lowest)
+    kept = kept.add(from_top).sub(rest)
+    runs = runs.mod(lowest)
+  }
+
+  kept
 }

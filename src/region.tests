@@ -99,7 +99,7 @@ test "two sources are joined only if they're used as the digits of one number" {
   var region = Region(2)
   high = region.draw(Span(Number(2), Number(5)))
   low = region.draw(Span(one, Number(7)))
-  region.set(0, high.times(Number(12)).add(low.times(Number(2))))
+  region.set(0, high.times(Number(each(12, -12))).add(low.times(Number(2))))
   expect not region.can_join(1, 0)
   expect rows([region.joined(0, 1)]) == rows([region])
   region.set(1, low)

@@ -89,29 +89,32 @@ pub fn Region.unzipped(self, source: Size) -> List<Region> {
   })
 }
 
-// Returns whether the values only use two sources as the high and low digits of one number.
+// Returns whether the values only use two sources as the high and low digits of one number. The low
+// digit may count up or down.
 pub fn Region.can_join(self, high: Size, low: Size) -> Bool {
   if high == low or @sources[high].pattern is not none or @sources[low].pattern is not none {
     return false
   }
 
   base = @sources[low].span.size()
-  @values.all(held => if held is some(value) {
-    value.factor(high) == value.factor(low).mul(base)
-  } else {
-    true
-  })
+  @has_ratio(high, low, base) or @has_ratio(high, low, base.neg())
+}
+
+fn Region.has_ratio(self, high: Size, low: Size, ratio: Number) -> Bool {
+  not @values.any(
+    held => held is some(value) and value.factor(high) != value.factor(low).mul(ratio)
+  )
 }
 
 // Makes `low` the source of that one number.
 pub fn Region.joined(self, high: Size, low: Size) -> Region {
   require @can_join(high, low)
 
-  (highs, lows) = (@sources[high].span, @sources[low].span)
+  lows = @sources[low].span
   base = lows.size()
+  ratio = if @has_ratio(high, low, base) { base } else { base.neg() }
   var whole = @rewritten(high, Span.only(zero), Value(zero), Value(zero))
-  whole.sources[low].span =
-    Span(highs.first.mul(base).add(lows.first), highs.last().mul(base).add(lows.end))
+  whole.sources[low].span = @bounds(Value.along(high).times(ratio).add(Value.along(low)))
   whole
 }
 

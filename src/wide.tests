@@ -82,3 +82,36 @@ test "results with unlike periods add up" {
   expect [0, 1, 2, 3, 6, 1 << 41].map(n => "{odds.weight_of(number.Number(n))}")
     == ["3", "0", "2", "1", "3", "0"]
 }
+
+test "a mask works on a wide draw, even one with gaps" {
+  expect extremes(
+    "{big_prime}; try forever \{ x = bits(64) & 2 ** 30 - 1; reject if x >= n }; return x"
+  ) == "all 17179869184"
+
+  // 999 has eight ones, so 256 results share all the inputs.
+  expect extremes("results 0 to 999; return bits(32) & 999") == "256 of 16777216, 744 of 0"
+  expect extremes("results 0 to 2 ** 32 - 1; return bits(32) & ~7")
+    == "536870912 of 8, 3758096384 of 0"
+  expect extremes("results 0 to 2 ** 32 - 1; return bits(32) xor 0xff00") == "all 1"
+}
+
+test "draws can be put together into a wider one" {
+  expect extremes("{big_prime}; return (bits(32) << 32 | bits(32)) % n") == uneven
+  expect extremes(
+    "{big_prime}; x = 0; for i from 1 to 8 \{ x = x << 8 | bits(8) }; return x * n >> 64"
+  ) == uneven
+  expect extremes("results 0 to 2 ** 60 - 1; return (bits(32) >> 2) << 30 | bits(32) & 2 ** 30 - 1")
+    == "all 16"
+}
+
+test "a capped loop's fallback counts in a wide recipe" {
+  source = """
+    {big_prime}
+    try 2 times \{ m = bits(64) * n; reject if u64(m) < u64(-n) % n } fallback \{}
+    return m >> 64
+    """
+
+  // Every result has 18446743944 * (2 ** 64 + 582344008), and some have 582344008 more.
+  expect extremes(source)
+    == "582344008 of 340282364538961911690884445064, 417655999 of 340282364538961911690302101056"
+}
