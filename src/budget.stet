@@ -5,10 +5,10 @@ import ./fraction { Fraction }
 import ./number { Number }
 import ./refusal { too_large }
 
-pub const default_steps = 200_000_000
+pub const default_steps = 500_000_000
 
 // What it costs to keep a small value in a table.
-pub const keeping_steps = 40
+pub const keeping_steps = 120
 
 pub type Budget { limit: Size, left: Size }
 

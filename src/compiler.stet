@@ -11,8 +11,9 @@ import ./refusal { Refusal, mistake, too_large }
 const max_instructions = 20_000
 const max_slots = 1_000
 
-// A `for` loop is unrolled, and this bounds the work for one that emits no instructions.
-const max_unrolled_statements = 100_000
+// A `for` loop is unrolled, and this bounds the work for one that emits no instructions. It counts
+// passes of a loop, statements, and the parts of their expressions.
+const max_unrolled_size = 200_000
 
 type Compiler {
   code: List<Instruction> = [],
@@ -23,7 +24,7 @@ type Compiler {
   // For each attempt that is being compiled, its jumps to the fallback. The innermost is last.
   rejections: List<List<Size>> = [],
   is_shuffle: Bool,
-  unrolled_statements: Size = 0,
+  unrolled_size: Size = 0,
   line: Int = 1,
 }
 
@@ -201,9 +202,9 @@ fn Compiler.add_repeat(edit self, range: Range, body: [Statement]) {
 }
 
 fn Compiler.count_unrolled(edit self) {
-  @unrolled_statements += 1
-  if @unrolled_statements > max_unrolled_statements {
-    fail too_large("the recipe runs more than {max_unrolled_statements} statements")
+  @unrolled_size += 1
+  if @unrolled_size > max_unrolled_size {
+    fail too_large("the recipe has more than {max_unrolled_size} parts once its loops are unrolled")
   }
 }
 
@@ -227,6 +228,7 @@ fn Compiler.add_retry(edit self, cap: Expression?, attempt: [Statement], fallbac
 fn Compiler.constant(edit self, expression: Expression, role: Str) -> Number {
   max_depth 500
 
+  @count_unrolled()
   match expression {
     :literal(value) => value
     :name(name) => @constants.get(name)
@@ -255,6 +257,7 @@ fn Compiler.amount(edit self, expression: Expression, role: Str, least: Size, mo
 fn Compiler.operand(edit self, expression: Expression, depth: Size = 0) -> Operand {
   max_depth 500
 
+  @count_unrolled()
   match expression {
     :literal(value) => :constant(value)
     :name(name) => if @constants.get(name) is some(value) {

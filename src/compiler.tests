@@ -72,7 +72,7 @@ test "only a shuffle swaps, and a rejected attempt can't" {
 
 test "a loop that's too long to unroll is refused" {
   expect complaint("shuffle 2; for i from 0 to 2 ** 64 \{}")
-    == "line 1: too large to count: the recipe runs more than 100000 statements"
+    == "line 1: too large to count: the recipe has more than 200000 parts once its loops are unrolled"
   expect complaint("shuffle 2; for i from 0 to 2 ** 64 \{ swap 0, 1 }")
     == "line 1: too large to count: the recipe has more than 20000 operations"
 }

@@ -229,7 +229,7 @@ fn Counter.split(edit self, path: Path, split: Split, edit pending: List<Pending
 
 // Carries out one instruction, or else fails with a Split and leaves the path's meaning as it was.
 fn Counter.step(edit self, edit path: Path, edit run: Run) -> Size? {
-  @budget.spend(1)
+  @budget.spend(path.state.region.operation_steps())
   if path.at >= run.until { return @wait(edit path, edit run) }
   edit state = path.state
   match @program.code[path.at].action {

@@ -148,11 +148,14 @@ fn fits_below(region: Region, low: Value, high: Value) -> Bool {
   not bounds.first.is_negative() and rest == Value(zero)
 }
 
-// Each run of ones in the mask keeps the difference between two remainders.
 fn masked(region: Region, value: Value, mask: Number) -> Value {
-  if mask.is_negative() {
-    return value.sub(masked(region, value, mask.neg().previous()))
-  }
+  if not mask.is_negative() { return masked_runs(region, value, mask) }
+  value.sub(masked_runs(region, value, mask.neg().previous()))
+}
+
+// Each run of ones in the mask keeps the difference between two remainders.
+fn masked_runs(region: Region, value: Value, mask: Number) -> Value {
+  require not mask.is_negative()
 
   var kept = Value(zero), rest = value, runs = mask
   while not runs.is_zero() {

@@ -65,7 +65,7 @@ test "a recipe with no verdict prints nothing but the reason" with scenarios {
 
     expect run_command("die --max-steps 100") == CommandResult {
       exit_code: 3,
-      stderr: "bias: line 2: too large to count: 256 cases would have to be tried one by one\n",
+      stderr: "bias: line 2: too large to count: it takes more than 100 steps\n",
     }
   })
 }

@@ -2,7 +2,7 @@
 import big
 
 // A number is `large` only if it doesn't fit in an Int, so `==` compares values.
-pub type Number = small(Int) | large(Large)
+pub type Number = small(Int) | large(Frozen<Large>)
 
 pub type Large = big.Integer where it.to_int() is none
 
@@ -12,7 +12,7 @@ pub const one: Number = :small(1)
 pub fn Number.new(n: Int) -> Number { :small(n) }
 
 fn narrowed(take n: big.Integer) -> Number {
-  if n.to_int() is some(small) { :small(small) } else { :large(n) }
+  if n.to_int() is some(small) { :small(small) } else { :large(Frozen.of(n)) }
 }
 
 fn Number.widened(self) -> big.Integer {

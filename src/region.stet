@@ -147,6 +147,12 @@ pub fn Region.adopt(edit self, other: Region) {
   }
 }
 
+// Returns what any operation costs, since it may compare each source with the others and the
+// values.
+pub fn Region.operation_steps(self) -> Size {
+  1 + @sources.size * (@sources.size + @values.size) / 4
+}
+
 // Returns what it costs to copy, compare or count the region.
 pub fn Region.steps(self) -> Size {
   @values.sum(held => if held is some(value) { 1 + value.steps() } else { 1 })

@@ -51,9 +51,11 @@ pub fn to_untangle(region: Region, value: Value) -> Split {
   for term in value.terms {
     source = term.axis.source
     if region.sources[source].pattern is not none { splits.push(to_undivide(region, source)) }
+    next_digit = term.factor.mul(region.sources[source].span.size()).abs()
     for other in value.terms {
-      if region.can_join(source, other.axis.source) {
-        splits.push(:join(source, other.axis.source))
+      high = other.axis.source
+      if other.factor.abs() == next_digit and region.can_join(high, source) {
+        splits.push(:join(high, source))
       }
     }
   }
