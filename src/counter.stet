@@ -6,7 +6,7 @@ import ./number { Number, one, power_of_two, zero }
 import ./odds { Odds }
 import ./outcomes
 import ./program { Program, Retry, Slot, result_slot }
-import ./refusal { mistake }
+import ./refusal { Refusal, mistake }
 import ./retry
 import ./region { Region }
 import ./span { Span }
@@ -21,17 +21,11 @@ pub table Method | title: Str {
   intervals      | "interval arithmetic"
 }
 
-// A recipe that draws no more than this, counting each loop's attempt once, is enumerated.
+// A recipe is small if it draws no more than this, counting each loop's attempt once.
 const small_recipe_bits = 16
 
 // Paths that wait are split until they could merge, unless that takes more parts than this.
 const max_settling_parts = 256
-
-pub fn best_method(program: Program) -> Method {
-  bits =
-    program.code.sum(instruction => if instruction.action is :draw(_, width) { width } else { 0 })
-  if bits <= small_recipe_bits { :enumeration } else { :intervals }
-}
 
 pub data Count { odds: Odds, expected_bits: Fraction, method: Method }
 
@@ -54,6 +48,25 @@ type Run {
 
 // The ways out of a whole retry loop, for a path that enters it with a chance of 1.
 data Exits { paths: List<Path>, expected_bits: Fraction }
+
+// Tries the method that suits the recipe's size. If that's refused as too large, the other method
+// starts afresh, with a budget of its own.
+pub fn count_either_way(program: Program, budget: Budget) -> Count {
+  bits =
+    program.code.sum(instruction => if instruction.action is :draw(_, width) { width } else { 0 })
+  methods: [Method; 2] = if bits <= small_recipe_bits {
+    [:enumeration, :intervals]
+  } else {
+    [:intervals, :enumeration]
+  }
+
+  count(program, methods[0], budget) catch first {
+    if first.cause != :too_large { fail first }
+    count(program, methods[1], budget) catch second {
+      fail if second.cause is :too_large { first } else { second }
+    }
+  }
+}
 
 pub fn count(program: Program, method: Method, take budget: Budget) -> Count {
   var counter = Counter { program, method, budget, tally: Tally(program.outcomes.span()) }

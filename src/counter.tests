@@ -152,3 +152,12 @@ test "paths that reach the same order merge" (method: Method) {
   expect method.complaint(shuffle(4, "0 to 3", "4") + "\nfor i from 1 to 100 \{ swap 0, bits(2) }")
     == "none"
 }
+
+test "a small recipe is enumerated, unless only intervals can count it" {
+  small = compiler.compile("results 0 to 5; return bits(16) % 6")
+  expect count_either_way(small, Budget()).method == :enumeration
+  expect count_either_way(small, Budget(10_000)).method == :intervals
+  expect count_either_way(small, Budget(100)) fails Refusal { cause: :too_large, .. }
+  wide = compiler.compile("results 0 to 5; return bits(17) % 6")
+  expect count_either_way(wide, Budget()).method == :intervals
+}

@@ -41,8 +41,12 @@ fn read_recipe(file: cli.FileOrDash) -> Text {
 
 fn run(options: Options) -> Exit {
   program = compiler.compile(read_recipe(options.recipe))
-  method = options.method else counter.best_method(program)
-  count = counter.count(program, method, Budget(options.max_steps))
+  count = if options.method is some(method) {
+    counter.count(program, method, Budget(options.max_steps))
+  } else {
+    counter.count_either_way(program, Budget(options.max_steps))
+  }
+
   io.with_stdout(add => {
     add(report.summary(count, program.outcomes))
     if options.each {
