@@ -31,3 +31,28 @@ expect_text err 'over a megabyte'
 
 expect_exit 0 "$PROGRAM" --help
 expect_text out usage
+
+examples=$(dirname "$0")/../examples
+for name in fisher-yates java lemire; do
+  expect_exit 0 "$PROGRAM" "$examples/$name.recipe"
+  expect_text out 'verdict        uniform'
+done
+
+for name in capped naive-shuffle remainder; do
+  expect_exit 1 "$PROGRAM" "$examples/$name.recipe"
+  expect_text out 'verdict        biased'
+done
+
+expect_exit 3 "$PROGRAM" "$examples/scrambled.recipe"
+expect_text err 'too large to count'
+
+# A listing that could never be held in memory starts at once.
+echo 'results 0 to 2 ** 64 - 1; return bits(64)' | "$PROGRAM" - --each | head -n 20 > out
+expect_text out "$(printf '8\t1')"
+
+# Lost output can't be taken for a verdict.
+if [ -w /dev/full ]; then
+  code=0
+  "$PROGRAM" "$examples/lemire.recipe" > /dev/full 2> err || code=$?
+  [ "$code" = 4 ] || { echo "expected exit code 4 for lost output, but got $code"; exit 1; }
+fi

@@ -1,0 +1,37 @@
+#!/bin/sh
+# Runs the built program, $PROGRAM, on the largest recipes that README.md says it counts, and on some
+# that it has to refuse.
+set -eu
+
+# Takes an exit code, a recipe, and some text that the program has to print for it.
+check() {
+  code=0
+  printf '%s\n' "$2" | "$PROGRAM" - > out 2>&1 || code=$?
+  if [ "$code" != "$1" ] || ! grep -qF -- "$3" out; then
+    printf '%.200s\nexpected exit code %s and "%s", but got %s:\n' "$2" "$1" "$3" "$code"
+    cut -c 1-200 out
+    exit 1
+  fi
+}
+
+# A square is 0, 1, 4, 3, 4, 1 modulo 6, and 2 ** 24 is 6 * 2796202 + 4.
+check 1 'results 0 to 5; x = bits(24); return x * x % 6' 'weight 5592405 each'
+
+check 0 'shuffle 9; for i from 8 down to 1 {
+  try forever { x = bits(32); reject if x < 2 ** 32 % (i + 1) }
+  swap i, x % (i + 1)
+}' 'chance 1/362880'
+
+check 0 'const n = 3 ** 1200; results 0 to n - 1
+  try forever { m = bits(2048) * n; reject if m % 2 ** 2048 < 2 ** 2048 % n }
+  return m >> 2048' 'verdict        uniform'
+
+# The fallback is reached with a chance of 2 ** -248000, and 5/6 of that is the distance.
+check 1 'results 0 to 5; try 4000 times { x = bits(64); reject if x < 4 } fallback { x = 0 }
+  return x % 6' 'e-74656)'
+
+check 3 'shuffle 52; for i from 51 down to 1 { swap i, bits(32) % (i + 1) }' 'too large to count'
+check 3 'results 0 to 1; return bits(64) < bits(64)' 'too large to count'
+
+# The longest expression that a recipe has room for mustn't overflow the stack.
+check 2 "results 0 to 1; return 0$(yes +0 | head -n 500000 | tr -d '\n')" 'nested too deeply'
