@@ -6,16 +6,33 @@ pub type Number = small(Int) | large(Frozen<Large>)
 
 pub type Large = big.Integer where it.to_int() is none
 
+pub spec fn Number.value(self) -> Int {
+  match self {
+    :small(n) => n
+    :large(n) => n.value()
+  }
+}
+
+pub proof fn Number.equals_by_value(self, other: Number) {
+  claim (self == other) == (@value() == other.value())
+
+  if self is :large(a) and other is :large(b) { a.equals_by_value(b) }
+}
+
 pub const zero: Number = :small(0)
 pub const one: Number = :small(1)
 
 pub fn Number.new(n: Int) -> Number { :small(n) }
 
 fn narrowed(take n: big.Integer) -> Number {
+  claim result.value() == (old n).value()
+
   if n.to_int() is some(small) { :small(small) } else { :large(Frozen.of(n)) }
 }
 
 fn Number.widened(self) -> big.Integer {
+  claim result.value() == @value()
+
   match self {
     :small(n) => big.Integer.from_int(n)
     :large(n) => n
@@ -44,13 +61,19 @@ pub fn Number.bit_length(self) -> Int {
   }
 }
 
-pub fn Number.is_zero(self) -> Bool { self is :small(0) }
+pub fn Number.is_zero(self) -> Bool {
+  claim result == (@value() == 0)
+
+  self is :small(0)
+}
 
 pub fn Number.is_negative(self) -> Bool { @is_below(zero) }
 
 pub fn Number.is_positive(self) -> Bool { zero.is_below(self) }
 
 pub fn Number.is_below(self, other: Number) -> Bool {
+  claim result == (@value() < other.value())
+
   match (self, other) {
     (:small(a), :small(b)) => a < b
     (:small(_), :large(b)) => not b.negative
@@ -78,21 +101,38 @@ pub fn Number.next(self) -> Number { @add(one) }
 pub fn Number.previous(self) -> Number { @sub(one) }
 
 pub fn Number.add(self, other: Number) -> Number {
+  claim result.value() == @value() + other.value()
+
   if self is :small(a) and other is :small(b) and a.checked_add(b) is some(n) { return :small(n) }
   narrowed(@widened().add(other.widened()))
 }
 
 pub fn Number.sub(self, other: Number) -> Number {
+  claim result.value() == @value() - other.value()
+
   if self is :small(a) and other is :small(b) and a.checked_sub(b) is some(n) { return :small(n) }
   narrowed(@widened().sub(other.widened()))
 }
 
 pub fn Number.mul(self, other: Number) -> Number {
+  claim result.value() == @value() * other.value()
+
   if self is :small(a) and other is :small(b) and a.checked_mul(b) is some(n) { return :small(n) }
   narrowed(@widened().mul(other.widened()))
 }
 
-pub fn Number.pow(self, exponent: Size) -> Number { narrowed(@widened().pow(exponent)) }
+pub fn Number.pow(self, exponent: Size) -> Number {
+  claim result.value() == @value().power(exponent)
+
+  proof powers_agree(@value(), exponent)
+  narrowed(@widened().pow(exponent))
+}
+
+proof fn powers_agree(base: Int, exponent: Int) {
+  claim big.power(base, exponent) == base.power(exponent)
+
+  if exponent > 0 { powers_agree(base, exponent - 1) }
+}
 
 pub fn power_of_two(exponent: Size) -> Number {
   if exponent < 63 { :small(1 << exponent) } else { narrowed(one.widened().shl(exponent)) }
@@ -101,6 +141,8 @@ pub fn power_of_two(exponent: Size) -> Number {
 // Returns the quotient, rounded down, and the remainder, which is never negative.
 pub fn Number.div_mod(self, divisor: Number) -> (Number, Number) {
   require divisor.is_positive()
+  claim result.0.value() == @value().floor_div(divisor.value())
+  claim result.1.value() == @value().floor_mod(divisor.value())
 
   if self is :small(a) and divisor is :small(b) {
     return (:small(a.floor_div(b)), :small(a.floor_mod(b)))

@@ -1,6 +1,8 @@
 // Sets of numbers that repeat with a period, such as those whose product with 6 has its low 64 bits
 // in some interval. Such a set is counted and searched by variants of Euclid's algorithm, so the
 // work grows with the length of its numbers, and not with how many it holds.
+part stripes_proofs
+
 import ./budget { arithmetic_steps }
 import ./number { Number, one, zero }
 import ./span { Span }
@@ -58,15 +60,39 @@ pub fn Pattern.normalized(self) -> List<Pattern> {
 // The numbers of the span that the pattern keeps, or all of them if there's no pattern.
 pub data Stripes { span: Span, pattern: Pattern? = none }
 
+// The definition of the set, which the claims below are stated in.
+pub spec fn Stripes.holds(self, n: Int) -> Bool {
+  @span.first.value() <= n < @span.end.value()
+    and if @pattern is some(pattern) { pattern.passes(n) } else { true }
+}
+
+spec fn Pattern.passes(self, n: Int) -> Bool {
+  dividend = @division.scale.value() * n + @division.offset.value()
+  @window.first.value() <= dividend.floor_mod(@division.divisor.value()) < @window.end.value()
+}
+
+// Counts the members below `end`, by trying every number.
+pub spec fn Stripes.count_below(self, end: Int) -> Int {
+  decreases end - @span.first.value()
+
+  if end <= @span.first.value() { 0 } else { @count_below(end - 1) + Int(@holds(end - 1)) }
+}
+
 pub fn Stripes.has(self, n: Number) -> Bool {
+  claim result == @holds(n.value())
+
   if not @span.has(n) { return false }
   pattern = @pattern else return true
   pattern.keeps(n)
 }
 
 pub fn Stripes.size(self) -> Number {
+  claim result.value() == @count_below(@span.end.value())
+
   count = @span.size()
+  proof size_by_quotients(self, count.value())
   pattern = @pattern else return count
+  proof pattern.window.size().equals_by_value(pattern.division.divisor)
   if pattern.keeps_all() { return count }
 
   // Subtracting the window's end gives a lower quotient than subtracting its start does, by 1,
@@ -84,8 +110,23 @@ fn quotient_sum(
   take offset: Number,
   take divisor: Number,
 ) -> Number {
+  proved require divisor.value() > 0
+  claim result.value() == quotients(
+    (old count).value(),
+    (old scale).value(),
+    (old offset).value(),
+    (old divisor).value(),
+  )
+
+  spec wanted = quotients(count.value(), scale.value(), offset.value(), divisor.value())
   var sum = zero, sign = one
   while count.is_positive() {
+    invariant sign.value() == 1 or sign.value() == -1
+    invariant count.value() <= 0 or divisor.value() > 0
+    invariant wanted
+      == sum.value()
+        + sign.value() * quotients(count.value(), scale.value(), offset.value(), divisor.value())
+
     last = count.previous()
     (whole_scale, slope) = scale.div_mod(divisor)
     (whole_offset, start) = offset.div_mod(divisor)
@@ -96,6 +137,8 @@ fn quotient_sum(
     // swapped.
     height = slope.mul(last).add(start).div(divisor)
     part = whole_scale.mul(triangle).add(whole_offset.mul(count)).add(height.mul(last))
+    proof whole_parts(count.value(), scale.value(), offset.value(), divisor.value())
+    proof swapped_axes(count.value(), slope.value(), start.value(), divisor.value())
     sum = sum.add(part.mul(sign))
     sign = sign.neg()
     count = height
