@@ -51,7 +51,7 @@ data Exits { paths: List<Path>, expected_bits: Fraction }
 
 // Tries the method that suits the recipe's size. If that's refused as too large, the other method
 // starts afresh, with a budget of its own.
-pub fn count_either_way(program: Program, budget: Budget) -> Count {
+pub fn count_either_way(program: Program, budget: Budget) -> Count uses nothing {
   bits =
     program.code.sum(instruction => if instruction.action is :draw(_, width) { width } else { 0 })
   methods: [Method; 2] = if bits <= small_recipe_bits {
@@ -68,7 +68,7 @@ pub fn count_either_way(program: Program, budget: Budget) -> Count {
   }
 }
 
-pub fn count(program: Program, method: Method, take budget: Budget) -> Count {
+pub fn count(program: Program, method: Method, take budget: Budget) -> Count uses nothing {
   var counter = Counter { program, method, budget, tally: Tally(program.outcomes.span()) }
   run = counter.run(0, program.code.size, State(program.slot_count, program.outcomes.item_count()))
   Count { odds: counter.tally.odds(edit counter.budget), expected_bits: run.expected_bits, method }

@@ -5,6 +5,7 @@ import system
 import ./budget { Budget }
 import ./compiler
 import ./counter
+import ./odds
 import ./refusal { Refusal }
 import ./report
 
@@ -40,6 +41,9 @@ fn read_recipe(file: cli.FileOrDash) -> Text {
 }
 
 fn run(options: Options) -> Exit {
+  claim if succeeds and result is :uniform { odds.Odds.is_uniform returned true }
+  claim if succeeds and result is :biased { odds.Odds.is_uniform returned false }
+
   program = compiler.compile(read_recipe(options.recipe))
   count = if options.method is some(method) {
     counter.count(program, method, Budget(options.max_steps))
@@ -63,6 +67,9 @@ fn complain(exit: Exit, message: Str) -> u8 {
 }
 
 fn main() -> u8 {
+  // Nothing is sampled.
+  claim never uses Random
+
   options = cli.read<Options>("bias") catch e { return cli.report(e) }
   exit = run(options) catch e {
     return match e {

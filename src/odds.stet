@@ -5,7 +5,29 @@ import ./span { Span }
 import ./stripes { Stripes }
 
 // Some results that have the same weight.
-pub data Class { members: Stripes, size: Number, weight: Number }
+pub type Class {
+  pub readonly members: Stripes,
+  pub readonly size: Number,
+  pub readonly weight: Number,
+}
+  claim @size.value() == @members.count_below(@members.span.end.value())
+
+pub fn Class.new(take members: Stripes, take weight: Number) -> Class {
+  Class { size: members.size(), members, weight }
+}
+
+spec fn result_count(classes: [Class]) -> Int { classes.sum(class => class.size.value()) }
+
+spec fn input_count(classes: [Class]) -> Int {
+  classes.sum(class => class.size.value() * class.weight.value())
+}
+
+// Sums the differences between each result's chance and its fair share, times `count * total`.
+spec fn gap_sum(classes: [Class], count: Int, total: Int) -> Int {
+  classes.sum(class => gap(class.weight.value() * count, total) * class.size.value())
+}
+
+spec fn gap(a: Int, b: Int) -> Int { max(a - b, b - a) }
 
 // The classes divide up the declared results, and none is empty. They're in the order of their
 // spans, and any two spans are equal or apart. A result's chance is its weight out of `total`.
@@ -14,46 +36,96 @@ pub type Odds {
   pub readonly classes: List<Class>,
   pub readonly total: Number,
 }
+  claim @classes.size > 0 and every class in @classes { class.size.value() > 0 }
+  claim result_count(@classes) == @results.end.value() - @results.first.value()
+  claim input_count(@classes) == @total.value()
 
-// Every verdict comes through here, so a count that lost or repeated a result or an input stops the
+// Every verdict comes through here, so a count whose results or inputs don't add up stops the
 // program before it prints one.
 pub fn Odds.new(take results: Span, take classes: List<Class>, take total: Number) -> Odds {
-  var result_count = zero, input_count = zero
-  for class in classes {
+  var members = zero, inputs = zero
+  for at, class in classes {
+    invariant members.value() == result_count(classes[..at])
+      and inputs.value() == input_count(classes[..at])
+    invariant every earlier in classes[..at] { earlier.size.value() > 0 }
+
     if not class.size.is_positive() { panic("a class has results") }
-    result_count = result_count.add(class.size)
-    input_count = input_count.add(class.size.mul(class.weight))
+    members = members.add(class.size)
+    inputs = inputs.add(class.size.mul(class.weight))
   }
 
-  if result_count != results.size() { panic("every result is in one class") }
-  if input_count != total { panic("the weights add up to the total") }
+  if results.is_empty() or members != results.size() { panic("every result is in one class") }
+  if inputs != total { panic("the weights add up to the total") }
   Odds { results, classes, total }
 }
 
-pub fn Odds.is_uniform(self) -> Bool { @lowest_weight() == @highest_weight() }
+pub fn Odds.is_uniform(self) -> Bool {
+  claim result == every class in @classes { class.weight.value() == @classes[0].weight.value() }
+
+  // Under a verdict of uniform, no result is favored: each has exactly its share of the total.
+  claim if result {
+    every class in @classes {
+      class.weight.value() * result_count(@classes) == @total.value()
+    }
+  }
+
+  proof equal_weights(@classes, @classes[0].weight.value())
+  not @lowest_weight().is_below(@highest_weight())
+}
+
+proof fn equal_weights(classes: [Class], weight: Int) {
+  claim if (every class in classes { class.weight.value() == weight }) {
+    input_count(classes) == weight * result_count(classes)
+  }
+
+  if classes.size > 0 { equal_weights(classes[..classes.size - 1], weight) }
+}
 
 pub fn Odds.lowest_weight(self) -> Number {
+  claim every class in @classes { result.value() <= class.weight.value() }
+  claim any class in @classes { class.weight == result }
+
   var lowest = @classes[0].weight
-  for class in @classes { lowest = lowest.min(class.weight) }
+  for at, class in @classes {
+    invariant every earlier in @classes[..at] { lowest.value() <= earlier.weight.value() }
+    invariant any other in @classes { other.weight == lowest }
+
+    lowest = lowest.min(class.weight)
+  }
+
   lowest
 }
 
 pub fn Odds.highest_weight(self) -> Number {
+  claim every class in @classes { class.weight.value() <= result.value() }
+  claim any class in @classes { class.weight == result }
+
   var highest = @classes[0].weight
-  for class in @classes { highest = highest.max(class.weight) }
+  for at, class in @classes {
+    invariant every earlier in @classes[..at] { earlier.weight.value() <= highest.value() }
+    invariant any other in @classes { other.weight == highest }
+
+    highest = highest.max(class.weight)
+  }
+
   highest
 }
 
 // Returns the total variation distance from uniform, which is half the sum of the differences
 // between each result's chance and its fair share.
 pub fn Odds.distance(self) -> Fraction {
-  result_count = @results.size()
+  claim result.numerator.value() == gap_sum(@classes, result_count(@classes), @total.value())
+  claim result.denominator.value() == 2 * result_count(@classes) * @total.value()
+
+  count = @results.size()
   var gaps = zero
-  for class in @classes {
-    gaps = gaps.add(class.weight.mul(result_count).sub(@total).abs().mul(class.size))
+  for at, class in @classes {
+    invariant gaps.value() == gap_sum(@classes[..at], count.value(), @total.value())
+
+    gaps = gaps.add(class.weight.mul(count).sub(@total).abs().mul(class.size))
   }
 
-  Fraction(gaps, @total.mul(result_count).mul(Number(2)))
+  Fraction(gaps, @total.mul(count).mul(Number(2)))
 }
 
 pub fn Odds.count_with(self, weight: Number) -> Number {

@@ -187,5 +187,5 @@ fn add_class(edit classes: List<Class>, band: Band, take pattern: Pattern?, edit
   }
 
   budget.spend(arithmetic_steps(weight))
-  classes.push(Class { members, size: members.size(), weight })
+  classes.push(Class(members, weight))
 }
