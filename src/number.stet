@@ -135,6 +135,8 @@ proof fn powers_agree(base: Int, exponent: Int) {
 }
 
 pub fn power_of_two(exponent: Size) -> Number {
+  claim result.value() > 0
+
   if exponent < 63 { :small(1 << exponent) } else { narrowed(one.widened().shl(exponent)) }
 }
 
