@@ -13,3 +13,16 @@
 4. A recipe that's too large to count is refused. No verdict rests on sampling, or on a part of the inputs.
 5. The weights, the distance and the expected bits are exact. A rounded figure is marked as one, and decides nothing.
 6. A recipe that can go wrong, even on one input, gets no verdict.
+
+## Other rules
+- A fault that no input reaches isn't reported, but a variable has to be set on every path that reads it, even one that no input takes.
+- If a recipe has several faults, which one is reported can depend on the method. One that's also too large may be refused before its fault is found.
+- `else` and `fallback` go on the line of the brace before them.
+- `^`, a number with a leading zero, and a chain such as `a < b < c` are refused, since languages read them differently.
+- `and` and `or` give 1 or 0, and skip their right side, with any bits that it draws, if the left side decides.
+- A `for` whose range is empty runs no times.
+- Up to six of the results that tie for most or least likely are named, the lowest first. A shuffle's orders are in dictionary order.
+- Fractions are printed in full and in lowest terms, however long they are. Weights aren't reduced. A decimal has six significant digits, and begins with "about" if it was rounded.
+- Whatever `--max-steps` says, a recipe is too large if it has more than a megabyte of text, 256 items, 1,000 variables, or 20,000 operations or 200,000 parts once its `for` loops are unrolled. So is one with a number of more than 16,384 bits, a shift or an exponent above 16,384, or with a capped loop whose tries draw more than about 262,000 bits in all.
+- Nesting of more than about 100 levels, or an expression of more than about 500 operators in a row, is a mistake.
+- A reader that closes the output ends the program quietly, with 141.
