@@ -47,7 +47,6 @@ pub fn Odds.new(take results: Span, take classes: List<Class>, take total: Numbe
   for at, class in classes {
     invariant members.value() == result_count(classes[..at])
       and inputs.value() == input_count(classes[..at])
-    invariant every earlier in classes[..at] { earlier.size.value() > 0 }
 
     if not class.size.is_positive() { panic("a class has results") }
     members = members.add(class.size)
@@ -86,12 +85,7 @@ pub fn Odds.lowest_weight(self) -> Number {
   claim any class in @classes { class.weight == result }
 
   var lowest = @classes[0].weight
-  for at, class in @classes {
-    invariant every earlier in @classes[..at] { lowest.value() <= earlier.weight.value() }
-    invariant any other in @classes { other.weight == lowest }
-
-    lowest = lowest.min(class.weight)
-  }
+  for class in @classes { lowest = lowest.min(class.weight) }
 
   lowest
 }
@@ -101,12 +95,7 @@ pub fn Odds.highest_weight(self) -> Number {
   claim any class in @classes { class.weight == result }
 
   var highest = @classes[0].weight
-  for at, class in @classes {
-    invariant every earlier in @classes[..at] { earlier.weight.value() <= highest.value() }
-    invariant any other in @classes { other.weight == highest }
-
-    highest = highest.max(class.weight)
-  }
+  for class in @classes { highest = highest.max(class.weight) }
 
   highest
 }

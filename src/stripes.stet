@@ -122,7 +122,6 @@ fn quotient_sum(
   var sum = zero, sign = one
   while count.is_positive() {
     invariant sign.value() == 1 or sign.value() == -1
-    invariant count.value() <= 0 or divisor.value() > 0
     invariant wanted
       == sum.value()
         + sign.value() * quotients(count.value(), scale.value(), offset.value(), divisor.value())

@@ -51,11 +51,9 @@ proof fn swapped_axes(count: Int, slope: Int, start: Int, divisor: Int) {
     swapped_axes(count - 1, slope, start, divisor)
     before = (slope * (count - 2) + start).floor_div(divisor)
     dividend = slope * (count - 1) + start
-    prove before >= 0
-    if dividend < before * divisor + divisor {
-      quotient_is(dividend, divisor, before)
-    } else {
-      quotient_is(dividend, divisor, before + 1)
+
+    // The new row has a point above the line in every earlier column but the first.
+    if dividend >= before * divisor + divisor {
       quotient_is(divisor * before + divisor - start - 1, slope, count - 2)
     }
   }
@@ -67,6 +65,8 @@ proof fn window_by_quotients(dividend: Int, divisor: Int, first: Int, end: Int) 
     == Int(first <= dividend.floor_mod(divisor) < end)
 
   (quotient, remainder) = (dividend.floor_div(divisor), dividend.floor_mod(divisor))
+
+  // Subtracting an end of the window lowers the quotient only if the remainder is below that end.
   quotient_is(dividend - first, divisor, quotient - Int(remainder < first))
   quotient_is(dividend - end, divisor, quotient - Int(remainder < end))
 }
