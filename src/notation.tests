@@ -1,0 +1,64 @@
+// Compares the counter with the interpreter, on made-up recipes that use all of the notation.
+import ./budget { Budget }
+import ./compiler
+import ./counter { Count, Method }
+import ./fraction { Fraction }
+import ./generator { some_sketch }
+import ./interpreter { Answer, Fault, interpret }
+import ./number { Number }
+import ./ratio { Ratio, ratio_of, whole }
+import ./refusal { Refusal }
+import ./syntax { Sketch }
+
+fn counted(source: Str, method: Method) -> Count {
+  counter.count(compiler.compile(source), method, Budget(20_000_000))
+}
+
+// Returns the orders of some items, in dictionary order.
+fn orders(items: [Int]) -> List<List<Int>> {
+  if items.is_empty() { return [[]] }
+  items.flat_map(first => orders(items.filter(item => item != first)).map(rest => [first] + rest))
+}
+
+fn check_count(count: Count, answer: Answer, outcomes: [List<Int>]) {
+  expect ratio_of(count.expected_bits) == answer.expected_bits
+  odds = count.odds
+  for at, outcome in outcomes {
+    weight = odds.weight_of(odds.results.first.add(Number(at)))
+    expect ratio_of(Fraction(weight, odds.total))
+      == (answer.chances.get(outcome) else Ratio(whole(0)))
+  }
+}
+
+// Returns whether the recipe has a verdict.
+fn check_sketch(sketch: Sketch, method: Method) -> Bool {
+  answer = interpret(sketch) catch Fault {} {
+    expect counted(sketch.source(0, 31), method) fails Refusal { cause: :mistake, .. }
+    return false
+  }
+
+  if sketch.item_count > 0 {
+    items = List.filled_by(sketch.item_count, item => item)
+    check_count(counted(sketch.source(0, 0), method), answer, orders(items))
+    return true
+  }
+
+  results = answer.chances.keys().map(outcome => outcome[0]).sorted()
+  (first, last) = (results[0], results[results.size - 1])
+  outcomes: List<List<Int>> = List.filled_by(last - first + 1, at => [first + at])
+  check_count(counted(sketch.source(first, last), method), answer, outcomes)
+  expect counted(sketch.source(first, last - 1), method) fails Refusal { cause: :mistake, .. }
+  true
+}
+
+test "counts agree with the interpreter" (seed: Int, method: Method) {
+  set_time_limit(120s)
+  _ = check_sketch(some_sketch(seed), method)
+}
+
+test "counts agree with the interpreter on fixed recipes, and most have a verdict" {
+  set_time_limit(120s)
+  (batch, method) = (each(0..10), each(Method.all))
+  seeds = List.filled_by(100, at => batch * 100 + at)
+  expect seeds.count(seed => check_sketch(some_sketch(seed), method)) > 50
+}
