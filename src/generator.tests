@@ -1,7 +1,7 @@
 // Makes up recipes that use all of the notation. Each follows the rules for variables and swaps,
 // though it may go wrong on some input.
 import random
-import ./syntax { Formula, Sketch, Step, literal }
+import ./syntax { Formula, Reduction, Sketch, Step, WideDraw, literal }
 
 // What may be written at some place in a recipe.
 data Scope {
@@ -12,13 +12,17 @@ data Scope {
   can_swap: Bool = true,
 }
 
-// `room` is how many more bits may be drawn, which keeps the model quick.
-type Generator { rng: random.Rng, item_count: Size = 0, room: Int = 22 }
+pub type Style =
+  | narrow
+  | wide  // Most draws are of 32 to 256 bits.
+
+// `room` is how many more bits of randomness the variables may get, which keeps the model quick.
+type Generator { rng: random.Rng, style: Style, item_count: Size = 0, room: Int = 15 }
 
 const max_depth_of_blocks = 3
 
-pub fn some_sketch(seed: Int) -> Sketch {
-  var generator = Generator { rng: random.new(seed) }
+pub fn some_sketch(seed: Int, style: Style) -> Sketch {
+  var generator = Generator { rng: random.new(seed), style }
   if generator.one_in(4) { generator.item_count = generator.rng.between(2, 4) }
   (start, scope) = generator.opening(Scope {})
   var steps = start + generator.block(scope, 3)
@@ -60,7 +64,10 @@ fn Generator.part(edit self, scope: Scope) -> List<Step> {
     5 | 6 => [:branch(@condition(scope), @block(inner, 2), @block(inner, 1))]
     7 => {
       name = "i{scope.depth}"
+      room = @room
+      @room = room / 3  // The body may run three times.
       body = @block(Scope { ..inner, readable: scope.readable + [name] }, 2)
+      @room = room - 2 * (room / 3 - @room)
       (first, last) = (@rng.between(0, 2), @rng.between(0, 2))
       [:repeat(name, first, last, (last < first) != @one_in(6), body)]
     }
@@ -107,7 +114,14 @@ fn Generator.draw(edit self) -> Formula { @draw_below(@rng.between(2, 8)) }
 fn Generator.draw_below(edit self, bound: Int) -> Formula {
   width = bound.bit_width() - 1
   @room -= width
-  if @room < 0 { literal(@rng.below(bound)) } else { :draw(width) }
+  if @room < 0 { return literal(@rng.below(bound)) }
+  if @style is :wide and not @one_in(4) { :wide(@wide_draw(bound)) } else { :draw(width) }
+}
+
+fn Generator.wide_draw(edit self, bound: Int) -> WideDraw {
+  width = if @one_in(2) { 32 << @rng.below(4) } else { @rng.between(32, 256) }
+  low_width = if @one_in(4) { @rng.between(1, width - 1) } else { 0 }
+  WideDraw { width, low_width, reduction: Reduction.all[@rng.below(4)], bound }
 }
 
 fn Generator.formula(edit self, scope: Scope, depth: Int) -> Formula {

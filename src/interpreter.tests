@@ -1,11 +1,16 @@
 // A slow model of the whole notation, which follows every way that a recipe's draws can fall. It
 // calls none of the program's code, and doesn't take a loop's attempts to be independent.
 import big { Integer }
-import ./ratio { Ratio, divided, two_to, whole }
-import ./syntax { Formula, Sketch, Step, literal }
+import ./ratio { Ratio, divided, rounded_up, two_to, whole }
+import ./syntax { Formula, Sketch, Step, WideDraw, literal }
 
 // Some input gets no result.
 pub type Fault {}
+
+// A few recipes with loops in loops have too many worlds for a test to wait for.
+pub type TooLong {}
+
+const max_steps = 10_000
 
 // The chance of each outcome. A number is a list of one, and a shuffle's outcome is its order.
 pub data Answer { chances: Map<List<Int>, Ratio>, expected_bits: Ratio }
@@ -17,7 +22,7 @@ data World { variables: List<(Text, Integer)> = [], items: List<Int>, status: St
 
 type Worlds = Map<World, Ratio>
 
-type Interpreter { expected_bits: Ratio = Ratio(whole(0)) }
+type Interpreter { expected_bits: Ratio = Ratio(whole(0)), steps_taken: Int = 0 }
 
 pub fn interpret(sketch: Sketch) -> Answer {
   var interpreter = Interpreter {}, chances = Map<List<Int>, Ratio>()
@@ -64,6 +69,8 @@ fn Interpreter.block(edit self, steps: [Step], take worlds: Worlds) -> Worlds {
 }
 
 fn Interpreter.step(edit self, step: Step, world: World, chance: Ratio) -> Worlds {
+  @steps_taken += 1
+  if @steps_taken > max_steps { fail TooLong {} }
   var next = Worlds()
   match step {
     :assign(name, value) => for n, share in @values(value, world, chance) {
@@ -135,9 +142,10 @@ fn Interpreter.capped(
 // A trial shows which variables a rejected attempt can change, and those are erased. Reading one is
 // then a fault, so if there's none, every attempt has the same odds.
 fn Interpreter.uncapped(edit self, steps: [Step], world: World, chance: Ratio) -> Worlds {
-  var trial = Interpreter {}, rejected = only(world, Ratio(whole(1))), accepted = Worlds()
-  var start = copy world
-  trial.attempt(steps, edit rejected, edit accepted)
+  var rejected = only(world, Ratio(whole(1))), accepted = Worlds()
+  var start = copy world, bits_before = copy @expected_bits
+  @attempt(steps, edit rejected, edit accepted)
+  @expected_bits = bits_before
   for after, _ in rejected {
     if after.items != world.items { fail Fault {} }
     for (name, n) in world.variables {
@@ -180,6 +188,13 @@ fn Interpreter.values(
       share = chance.div(Ratio(two_to(width)))
       for n in 0..(1 << width) { add(edit found, whole(n), share) }
     }
+    :wide(draw) => {
+      @expected_bits = @expected_bits.add(chance.mul(Ratio(whole(draw.width))))
+      for n in 0..draw.bound {
+        share = Ratio(inputs_behind(draw, n), two_to(draw.width))
+        if not share.numerator.is_zero() { add(edit found, whole(n), chance.mul(share)) }
+      }
+    }
     :cast(width, inner) => for n, share in @values(inner, world, chance) {
       add(edit found, divided(n, two_to(width)).1, share)
     }
@@ -203,6 +218,22 @@ fn Interpreter.values(
   }
 
   found
+}
+
+fn inputs_behind(draw: WideDraw, n: Int) -> Integer {
+  (all, bound) = (two_to(draw.width), whole(draw.bound))
+  match draw.reduction {
+    :remainder => rounded_up(all.sub_int(n), bound)
+    :product => rounded_up(all.mul_int(n + 1), bound).sub(rounded_up(all.mul_int(n), bound))
+    :quotient => {
+      each = rounded_up(all, bound)
+      if n < draw.bound - 1 { each } else { all.sub(each.mul_int(n)) }
+    }
+    :middle_bits => {
+      mask = draw.bound - 1
+      if (n & mask) == n { two_to(draw.width - mask.count_ones()) } else { whole(0) }
+    }
+  }
 }
 
 fn truth(holds: Bool) -> Integer { whole(Int(holds)) }

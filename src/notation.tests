@@ -4,7 +4,7 @@ import ./compiler
 import ./counter { Count, Method }
 import ./fraction { Fraction }
 import ./generator { some_sketch }
-import ./interpreter { Answer, Fault, interpret }
+import ./interpreter { Answer, Fault, TooLong, interpret }
 import ./number { Number }
 import ./ratio { Ratio, ratio_of, whole }
 import ./refusal { Refusal }
@@ -32,7 +32,8 @@ fn check_count(count: Count, answer: Answer, outcomes: [List<Int>]) {
 
 // Returns whether the recipe has a verdict.
 fn check_sketch(sketch: Sketch, method: Method) -> Bool {
-  answer = interpret(sketch) catch Fault {} {
+  answer = interpret(sketch) catch e {
+    if e is TooLong(_) { return false }
     expect counted(sketch.source(0, 31), method) fails Refusal { cause: :mistake, .. }
     return false
   }
@@ -53,12 +54,24 @@ fn check_sketch(sketch: Sketch, method: Method) -> Bool {
 
 test "counts agree with the interpreter" (seed: Int, method: Method) {
   set_time_limit(120s)
-  _ = check_sketch(some_sketch(seed), method)
+  _ = check_sketch(some_sketch(seed, :narrow), method)
 }
 
 test "counts agree with the interpreter on fixed recipes, and most have a verdict" {
   set_time_limit(120s)
   (batch, method) = (each(0..10), each(Method.all))
   seeds = List.filled_by(100, at => batch * 100 + at)
-  expect seeds.count(seed => check_sketch(some_sketch(seed), method)) > 50
+  expect seeds.count(seed => check_sketch(some_sketch(seed, :narrow), method)) > 50
+}
+
+test "wide counts agree with the interpreter" (seed: Int) {
+  set_time_limit(120s)
+  _ = check_sketch(some_sketch(seed, :wide), :intervals)
+}
+
+test "wide counts agree with the interpreter on fixed recipes, and most have a verdict" {
+  set_time_limit(120s)
+  batch = each(0..10)
+  seeds = List.filled_by(50, at => batch * 50 + at)
+  expect seeds.count(seed => check_sketch(some_sketch(seed, :wide), :intervals)) > 25
 }

@@ -16,6 +16,10 @@ pub fn divided(dividend: Integer, divisor: Integer) -> (Integer, Integer) {
   (division.quotient, division.remainder)
 }
 
+pub fn rounded_up(dividend: Integer, divisor: Integer) -> Integer {
+  divided(dividend.neg(), divisor).0.neg()
+}
+
 pub fn Ratio.new(numerator: Integer, denominator: Integer = whole(1)) -> Ratio {
   common = numerator.magnitude.gcd(denominator.magnitude).to_integer()
   Ratio { numerator: divided(numerator, common).0, denominator: divided(denominator, common).0 }

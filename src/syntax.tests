@@ -6,9 +6,31 @@ pub type Formula =
   | literal(Integer)
   | name(Text)
   | draw(width: Size)
+  | wide(WideDraw)
   | cast(width: Size, Formula)
   | unary(symbol: Text, Formula)
   | binary(symbol: Text, Formula, Formula)
+
+// Draws more bits than a model could go through, and reduces them to a number below `bound`. They
+// come from two draws unless `low_width` is 0.
+pub data WideDraw { width: Size, low_width: Size, reduction: Reduction, bound: Int }
+
+pub type Reduction = remainder | product | quotient | middle_bits
+
+fn WideDraw.text(self) -> Text {
+  drawn = if @low_width == 0 {
+    "bits({@width})"
+  } else {
+    "(bits({@width - @low_width}) << {@low_width} | bits({@low_width}))"
+  }
+
+  match @reduction {
+    :remainder => "({drawn} % {@bound})"
+    :product => "({drawn} * {@bound} >> {@width})"
+    :quotient => "({drawn} / ((2 ** {@width} - 1) / {@bound} + 1))"
+    :middle_bits => "({drawn} >> {@width / 2} & {@bound - 1})"
+  }
+}
 
 pub type Step =
   | assign(name: Text, Formula)
@@ -41,6 +63,7 @@ pub fn Formula.text(self, level: Int = 0) -> Text {
     :literal(n) => if n.negative { (sign_level, "{n}") } else { return "{n}" }
     :name(name) => return name
     :draw(width) => return "bits({width})"
+    :wide(draw) => return draw.text()
     :cast(width, inner) => return "u{width}({inner.text()})"
     :unary(symbol, inner) => {
       own = if symbol == "not" { level_of("not") } else { sign_level }
