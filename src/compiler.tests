@@ -62,6 +62,72 @@ test "one attempt can't affect the next" {
     == "line 1: the number of tries can't be 0"
 }
 
+// Every kind of place where a statement can stand, which is marked `_`. An inner attempt is listed
+// only past its last `reject`, so that a complaint can only be about the loop around it.
+const places: List<Text> = [
+  "_",
+  "if bits(1) \{ _ }",
+  "if bits(1) \{} else \{ _ }",
+  "if bits(1) \{} else if bits(1) \{ _ }",
+  "for i from 1 to 2 \{ _ }",
+  "try forever \{ reject if bits(1); _ }",
+  "try 2 times \{ reject if bits(1); _ } fallback \{}",
+  "try 2 times \{ reject if bits(1) } fallback \{ _ }",
+]
+
+// Puts a statement on a line of its own in one of those places.
+fn placed(statement: Str) -> Text { each(places).replace("_", "\n{statement}\n") }
+
+// The ways for an attempt to be rejected, the last of which is from an inner loop's fallback.
+fn rejection() -> Text {
+  each(
+    "reject if bits(1)",
+    "if bits(1) \{} else \{ reject }",
+    "try 2 times \{ reject if bits(1) } fallback \{ reject }",
+  )
+}
+
+fn retried(attempt: Str) -> Text {
+  each("try forever \{ _ }", "try 3 times \{ _ } fallback \{}").replace("_", attempt)
+}
+
+const carried_over = "`n` could carry over from one attempt to the next"
+
+test "a value can't reach the next attempt, wherever it's set and read" {
+  reading = each(
+    placed("m = n"),
+    "try forever \{ reject if bits(1) > n }",
+    "reject if bits(1) and n",
+    "if bits(1) \{ return n }",
+  )
+
+  attempt = "{reading}; {placed("n = 1")}; {rejection()}"
+  expect complaint("results 0 to 1; n = 0; {retried(attempt)}; return 0").ends_with(carried_over)
+  expect complaint("results 0 to 1; {retried("n = 0; {attempt}")}; return 0") == "none"
+}
+
+test "a value that only some attempts set can't be read once they're over" {
+  setting = "if bits(1) \{ {placed("n = 1")} }; {rejection()}"
+  ending = each(
+    "try forever \{ _ }; return n",
+    "try forever \{ _; return n }",
+    "try 3 times \{ _ } fallback \{ n = 0 }; return n",
+    "try 3 times \{ _ } fallback \{ return n }; return 0",
+    "try forever \{ try 3 times \{ _ } fallback \{ reject if n }; return 0 }",
+  )
+
+  expect complaint("results 0 to 1; n = 0; {ending.replace("_", setting)}")
+    == "line 2: {carried_over}"
+  expect complaint("results 0 to 1; {ending.replace("_", "n = 0; {setting}")}") == "none"
+}
+
+test "a swap can stand anywhere after its attempt's last `reject`, and nowhere before" {
+  (swap, reject) = (placed("swap 0, 1"), rejection())
+  expect complaint("shuffle 2; {retried("reject if bits(1); {swap}; {reject}")}")
+    == "line 2: a `swap` has to come after its attempt's last `reject`"
+  expect complaint("shuffle 2; {retried("{reject}; {swap}")}") == "none"
+}
+
 test "only a shuffle swaps, and a rejected attempt can't" {
   expect complaint("results 0 to 1; swap 0, 1") == "line 1: only a shuffle has items to swap"
   expect complaint("shuffle 2; return 0")

@@ -1,5 +1,5 @@
-// Makes up recipes that use all of the notation. Each follows the rules for variables and swaps,
-// though it may go wrong on some input.
+// Makes up recipes that use all of the notation. Unless it's careless, each follows the rules for
+// variables and swaps, though it may go wrong on some input.
 import random
 import ./syntax { Formula, Reduction, Sketch, Step, WideDraw, literal }
 
@@ -14,7 +14,8 @@ data Scope {
 
 pub type Style =
   | narrow
-  | wide  // Most draws are of 32 to 256 bits.
+  | wide      // Most draws are of 32 to 256 bits.
+  | careless  // An attempt may swap, or set the variables from before its loop.
 
 // `room` is how many more bits of randomness the variables may get, which keeps the model quick.
 type Generator { rng: random.Rng, style: Style, item_count: Size = 0, room: Int = 15 }
@@ -80,7 +81,8 @@ fn Generator.part(edit self, scope: Scope) -> List<Step> {
 fn Generator.retry(edit self, outer: Scope) -> List<Step> {
   tries: Size? = if @one_in(2) { none } else { @rng.between(1, 3) }
   (start, own) = @opening(Scope { ..outer, can_reject: true, can_swap: false })
-  var attempt = start + @block(own, 1)
+  careless = Scope { ..own, writable: outer.writable, can_swap: true }
+  var attempt = start + if @style is :careless { @block(careless, 2) } else { @block(own, 1) }
   usual = Formula.binary(@pick("== == >"), :name(own.writable[0]), @number(0, 1))
   attempt.push(:reject(if @one_in(2) { usual } else { @condition(own) }))
 

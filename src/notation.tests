@@ -75,3 +75,31 @@ test "wide counts agree with the interpreter on fixed recipes, and most have a v
   seeds = List.filled_by(50, at => batch * 50 + at)
   expect seeds.count(seed => check_sketch(some_sketch(seed, :wide), :intervals)) > 25
 }
+
+// Returns whether the recipe has a verdict, or none if its attempts were found not to be
+// independent.
+fn check_careless(seed: Int, method: Method) -> Bool? {
+  sketch = some_sketch(seed, :careless)
+  _ = compiler.compile(sketch.source(0, 31)) catch e {
+    expect e.message.contains("could carry over") or e.message.contains("last `reject`")
+    return none
+  }
+
+  check_sketch(sketch, method)
+}
+
+test "an attempt that could affect the next is refused, or else counted rightly" (
+  seed: Int,
+  method: Method,
+) {
+  set_time_limit(120s)
+  _ = check_careless(seed, method)
+}
+
+test "of some fixed careless recipes, many are refused and many are counted rightly" {
+  set_time_limit(120s)
+  batch = each(0..10)
+  checked = List.filled_by(100, at => check_careless(batch * 100 + at, :enumeration))
+  expect checked.count(has_verdict => has_verdict is none) > 20
+  expect checked.count(has_verdict => has_verdict == true) > 20
+}
