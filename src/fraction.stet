@@ -1,5 +1,5 @@
 // Exact fractions that are never negative.
-import ./number { Number, one }
+import ./number { Number, nothing_left_in_common, one }
 
 // Arithmetic doesn't reduce a fraction, so a chance keeps its meaning as a count of inputs out of
 // all the inputs: 42/256 stays 42/256.
@@ -10,12 +10,15 @@ pub fn Fraction.new(take numerator: Number, take denominator: Number = one) -> F
   Fraction { numerator, denominator }
 }
 
+// Any common multiple would give the same odds, and `out_of` checks that this is one.
 pub fn least_common_multiple(a: Number, b: Number) -> Number {
-  if a == b { a } else { a.div(a.gcd(b)).mul(b) }
+  if a == b { a } else { a.div(a.unproved_gcd(b)).mul(b) }
 }
 
 // Returns the numerator that the fraction has over `total`, a multiple of its denominator.
 pub fn Fraction.out_of(self, total: Number) -> Number {
+  claim result.value() * @denominator.value() == @numerator.value() * total.value()
+
   if total == @denominator { return @numerator }
   (scale, left_over) = total.div_mod(@denominator)
   if not left_over.is_zero() { panic("the total is a multiple of the denominator") }
@@ -35,13 +38,30 @@ pub fn Fraction.times(self, count: Number) -> Fraction {
   Fraction(@numerator.mul(count), @denominator)
 }
 
+pub spec fn Fraction.is_lowest_terms_of(self, numerator: Int, denominator: Int) -> Bool {
+  @numerator.value() * denominator == numerator * @denominator.value()
+    and number.are_coprime(@numerator.value(), @denominator.value())
+}
+
 pub fn Fraction.reduced(self) -> Fraction {
+  claim result.is_lowest_terms_of(@numerator.value(), @denominator.value())
+
   divisor = @numerator.gcd(@denominator)
+  proof nothing_left_in_common(@numerator.value(), @denominator.value(), divisor.value())
   Fraction(@numerator.div(divisor), @denominator.div(divisor))
 }
 
 // Returns the fraction in its lowest terms, followed by its decimal form unless it's whole.
 pub fn Fraction.describe(self) -> Text {
+  claim if @reduced() returns lowest {
+    (numerator, denominator) = (lowest.numerator.value(), lowest.denominator.value())
+    if denominator == 1 {
+      result == signed_decimal(numerator)
+    } else {
+      result.starts_with(signed_decimal(numerator) + "/" + signed_decimal(denominator) + " (")
+    }
+  }
+
   lowest = @reduced()
   if lowest.denominator == one { return "{lowest.numerator}" }
   "{lowest.numerator}/{lowest.denominator} ({lowest.decimal()})"

@@ -1,3 +1,5 @@
+import ./ratio as model { Ratio, integer_of, number_of, whole }
+
 fn ratio(numerator: Int, denominator: Int) -> Fraction {
   Fraction(Number(numerator), Number(denominator))
 }
@@ -24,4 +26,38 @@ test "a decimal says whether it was rounded" {
 
 test "a fraction that's smaller than any float doesn't print as zero" {
   expect Fraction(one, number.power_of_two(2000)).describe().ends_with("(about 8.70981e-603)")
+}
+
+fn ten_to(exponent: Int) -> Ratio {
+  power = whole(10).pow(exponent.abs())
+  if exponent < 0 { Ratio(whole(1), power) } else { Ratio(power) }
+}
+
+// Reads a decimal such as 0.05 or 1.5e-7. Returns its value, and that of a 1 in its sixth
+// significant digit.
+fn read_decimal(text: Str) -> (Ratio, Ratio) {
+  (mantissa, exponent) = text.cut('e')
+  places =
+    (mantissa.cut('.').1 else "").size - ((exponent else "0").to_int() else panic("no number"))
+  digits = integer_of(mantissa.replace(".", ""))
+  expect "{digits}".size <= 6
+  (Ratio(digits).mul(ten_to(-places)), ten_to("{digits}".size - 6 - places))
+}
+
+test "a decimal is the nearest one, and is marked unless it's exact" (
+  top: u32,
+  bottom: u32,
+  exponent: i8,
+) {
+  exact = Ratio(whole(Int(top) + 1), whole(Int(bottom) + 1)).mul(ten_to(exponent / 4))
+  unreduced = [exact.numerator, exact.denominator].map(n => number_of(n.mul(whole(6).pow(30))))
+  described = Fraction(unreduced[0], unreduced[1]).describe()
+  (fraction, note) = described.cut_text(" (")
+  expect fraction == "{exact}"
+  expect (note is none) == (exact.denominator == whole(1))
+  decimal = (note else return).trim_suffix(")")
+  (shown, unit) = read_decimal(decimal.trim_prefix("about "))
+  expect decimal.starts_with("about ") == (shown != exact)
+  twice_error = shown.sub(exact).mul(Ratio(whole(if shown.is_below(exact) { -2 } else { 2 })))
+  expect not unit.is_below(twice_error)
 }

@@ -1,4 +1,6 @@
 // Whole numbers of any size. Most of a recipe's numbers fit in an Int, and those don't allocate.
+part gcd
+
 import big
 
 // A number is `large` only if it doesn't fit in an Int, so `==` compares values.
@@ -18,6 +20,9 @@ pub proof fn Number.equals_by_value(self, other: Number) {
 
   if self is :large(a) and other is :large(b) { a.equals_by_value(b) }
 }
+
+// For a claim about every whole number, since `every n: Int` only covers 64 bits.
+pub spec data Whole { value: Int }
 
 pub const zero: Number = :small(0)
 pub const one: Number = :small(1)
@@ -46,7 +51,11 @@ pub fn Number.parse(digits: Str, radix: Int) -> Number? {
 }
 
 pub Number is Shown {
-  fn text(self) -> Text { @widened().decimal() }
+  fn text(self) -> Text {
+    claim result == signed_decimal(@value())
+
+    @widened().decimal()
+  }
 }
 
 pub fn Number.to_int(self) -> Int? {
@@ -154,16 +163,17 @@ pub fn Number.div_mod(self, divisor: Number) -> (Number, Number) {
   (narrowed(division.quotient), narrowed(division.remainder))
 }
 
+pub proof fn quotient_is(dividend: Int, divisor: Int, quotient: Int) {
+  require divisor > 0, quotient * divisor <= dividend < quotient * divisor + divisor
+  claim dividend.floor_div(divisor) == quotient
+  claim dividend.floor_mod(divisor) == dividend - quotient * divisor
+}
+
 pub fn Number.div(self, divisor: Number) -> Number { @div_mod(divisor).0 }
 
 pub fn Number.mod(self, divisor: Number) -> Number { @div_mod(divisor).1 }
 
 pub fn Number.ceil_div(self, divisor: Number) -> Number { @previous().div(divisor).next() }
-
-pub fn Number.gcd(self, other: Number) -> Number {
-  if self is :small(a) and other is :small(b) and a >= 0 and b >= 0 { return :small(a.gcd(b)) }
-  narrowed(@widened().magnitude.gcd(other.widened().magnitude).to_integer())
-}
 
 // A negative number acts as two's complement, with endless ones at the top.
 pub fn Number.bit_and(self, other: Number) -> Number {

@@ -35,3 +35,20 @@ expect power_of_two(100).gcd(Number(-24)) == Number(8)
 expect Number(0).gcd(Number(9)) == Number(9)
 expect Number.parse("ff", 16) == Number(255)
 expect Number.parse("12", 2) is none
+
+test "the greatest common divisor agrees with the library's" (parts: [List<u8>; 3], negated: Bool) {
+  [a, b, common] =
+    parts.map(bytes => big.Nat.from_bytes(bytes).pow(3)) else panic("there are three")
+  (x, y) = (a.mul(common).to_integer(), b.mul(common).to_integer())
+  expected = x.magnitude.gcd(y.magnitude).to_integer()
+  expect narrowed(if negated { x.neg() } else { x }).gcd(narrowed(y)) == narrowed(expected)
+}
+
+test "neighbors in Fibonacci's sequence, which take the most steps, have no common divisor" {
+  var low = one, high = one
+  common = Number(10).pow(30)
+  for _ in 0..300 {
+    (low, high) = (high, low.add(high))
+    expect low.gcd(high) == one and high.mul(common).gcd(low.mul(common)) == common
+  }
+}

@@ -4,7 +4,7 @@
 part stripes_proofs
 
 import ./budget { arithmetic_steps }
-import ./number { Number, one, zero }
+import ./number { Number, one, quotient_is, zero }
 import ./span { Span }
 
 // Stands for dividing `scale * n + offset` by `divisor`.

@@ -8,11 +8,6 @@ spec fn quotients(count: Int, scale: Int, offset: Int, divisor: Int) -> Int {
   quotients(count - 1, scale, offset, divisor) + (scale * (count - 1) + offset).floor_div(divisor)
 }
 
-proof fn quotient_is(dividend: Int, divisor: Int, quotient: Int) {
-  require divisor > 0, quotient * divisor <= dividend < quotient * divisor + divisor
-  claim dividend.floor_div(divisor) == quotient
-}
-
 // The multiples of the divisor in the scale and the offset can be summed on their own.
 proof fn whole_parts(count: Int, scale: Int, offset: Int, divisor: Int) {
   require count >= 0, divisor > 0
