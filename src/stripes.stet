@@ -1,14 +1,22 @@
 // Sets of numbers that repeat with a period, such as those whose product with 6 has its low 64 bits
 // in some interval. Such a set is counted and searched by variants of Euclid's algorithm, so the
 // work grows with the length of its numbers, and not with how many it holds.
-part stripes_proofs
+part stripes_proofs, stripes_search
 
 import ./budget { arithmetic_steps }
-import ./number { Number, one, quotient_is, zero }
+import ./number { Number, Whole, one, quotient_is, zero }
 import ./span { Span }
 
 // Stands for dividing `scale * n + offset` by `divisor`.
 pub data Division { scale: Number, offset: Number, divisor: Number } where divisor.is_positive()
+
+pub spec fn Division.quotient_at(self, n: Int) -> Int {
+  (@scale.value() * n + @offset.value()).floor_div(@divisor.value())
+}
+
+pub spec fn Division.remainder_at(self, n: Int) -> Int {
+  (@scale.value() * n + @offset.value()).floor_mod(@divisor.value())
+}
 
 pub fn Division.quotient(self, n: Number) -> Number { @scale.mul(n).add(@offset).div(@divisor) }
 
@@ -67,8 +75,7 @@ pub spec fn Stripes.holds(self, n: Int) -> Bool {
 }
 
 spec fn Pattern.passes(self, n: Int) -> Bool {
-  dividend = @division.scale.value() * n + @division.offset.value()
-  @window.first.value() <= dividend.floor_mod(@division.divisor.value()) < @window.end.value()
+  @window.first.value() <= @division.remainder_at(n) < @window.end.value()
 }
 
 // Counts the members below `end`, by trying every number.
@@ -150,6 +157,13 @@ fn quotient_sum(
 
 // Returns the lowest member that isn't below `from`.
 pub fn Stripes.first_from(self, from: Number) -> Number? {
+  claim if result is some(found) { @holds(found.value()) and from.value() <= found.value() }
+  claim every n: Whole {
+    if @holds(n.value) and from.value() <= n.value {
+      result is some(found) and found.value() <= n.value
+    }
+  }
+
   var first = from.max(@span.first)
   if @pattern is some(pattern) {
     if pattern.window.is_empty() { return none }
@@ -157,9 +171,10 @@ pub fn Stripes.first_from(self, from: Number) -> Number? {
     if not pattern.window.has(remainder) {
       Division { scale, divisor, .. } = pattern.division
       low = pattern.window.first.sub(remainder).mod(divisor)
-      first = first.add(
-        try first_multiple(scale, divisor, low, low.add(pattern.window.size()).previous())
-      )
+      high = low.add(pattern.window.size()).previous()
+      proof search_is_right(pattern, first.value(), low.value(), high.value())
+      first = first.add(try first_multiple(scale, divisor, low, high))
+      prove pattern.passes(first.value())
     }
   }
 
@@ -176,8 +191,22 @@ fn first_multiple(
   take low: Number,
   take high: Number,
 ) -> Number? {
+  proved require low.value() > 0
+  claim (result?.value() else -1) == first_landing(
+    (old stride).value(),
+    (old modulus).value(),
+    (old low).value(),
+    (old high).value(),
+  )
+
+  spec wanted = first_landing(stride.value(), modulus.value(), low.value(), high.value())
   var levels = List<(Number, Number, Number)>()
   loop {
+    invariant wanted
+      == unwound(levels, first_landing(stride.value(), modulus.value(), low.value(), high.value()))
+    invariant low.value() >= 0
+      and every level in levels { level.1.value() > 0 and level.2.value() >= 0 }
+
     stride = stride.mod(modulus)
     if stride.is_zero() { return none }
     levels.push((stride, modulus, low))
@@ -190,7 +219,12 @@ fn first_multiple(
   }
 
   var laps = zero
-  for (step, lap, target) in reverse levels { laps = lap.mul(laps).add(target).ceil_div(step) }
+  for at, (step, lap, target) in reverse levels {
+    invariant laps.value() >= 0 and wanted == unwound(levels[..at], laps.value())
+
+    laps = lap.mul(laps).add(target).ceil_div(step)
+  }
+
   laps
 }
 
