@@ -1,6 +1,8 @@
 // The weight of every result, and what follows from those weights.
+part odds_proofs
+
 import ./fraction { Fraction }
-import ./number { Number, zero }
+import ./number { Number, Whole, zero }
 import ./span { Span }
 import ./stripes { Stripes }
 
@@ -16,10 +18,34 @@ pub fn Class.new(take members: Stripes, take weight: Number) -> Class {
   Class { size: members.size(), members, weight }
 }
 
-spec fn result_count(classes: [Class]) -> Int { classes.sum(class => class.size.value()) }
+spec fn Class.is_within(self, results: Span) -> Bool {
+  span = @members.span
+  results.first.value() <= span.first.value() < span.end.value() <= results.end.value()
+}
 
-spec fn input_count(classes: [Class]) -> Int {
-  classes.sum(class => class.size.value() * class.weight.value())
+// Either its span is below the other's, or it has lower remainders of the same span and division.
+// Both show that the two have no result in common.
+spec fn Class.comes_before(self, other: Class) -> Bool {
+  @members.span.end.value() <= other.members.span.first.value()
+    or @members.span == other.members.span
+      and @members.pattern is some(low)
+      and other.members.pattern is some(high)
+      and low.division == high.division
+      and low.window.end.value() <= high.window.first.value()
+}
+
+fn Class.is_before(self, other: Class) -> Bool {
+  claim result == @comes_before(other)
+
+  if not other.members.span.first.is_below(@members.span.end) { return true }
+  (some(low), some(high)) = (@members.pattern, other.members.pattern) else return false
+  @members.span == other.members.span
+    and low.division == high.division
+    and not high.window.first.is_below(low.window.end)
+}
+
+spec fn classes_with(classes: [Class], n: Int) -> Int {
+  classes.count(class => class.members.holds(n))
 }
 
 // Sums the differences between each result's chance and its fair share, times `count * total`.
@@ -29,32 +55,51 @@ spec fn gap_sum(classes: [Class], count: Int, total: Int) -> Int {
 
 spec fn gap(a: Int, b: Int) -> Int { max(a - b, b - a) }
 
-// The classes divide up the declared results, and none is empty. They're in the order of their
-// spans, and any two spans are equal or apart. A result's chance is its weight out of `total`.
+// A result's chance is its weight out of `total`.
 pub type Odds {
   pub readonly results: Span,
   pub readonly classes: List<Class>,
   pub readonly total: Number,
 }
   claim @classes.size > 0 and every class in @classes { class.size.value() > 0 }
+  // Each declared result is in exactly one class, and the classes hold nothing else.
+  claim every n in @results.first.value()..@results.end.value() { classes_with(@classes, n) == 1 }
+  claim every class in @classes { class.is_within(@results) }
+  claim every j in 0..@classes.size {
+    every i in 0..j { @classes[i].comes_before(@classes[j]) }
+  }
   claim result_count(@classes) == @results.end.value() - @results.first.value()
   claim input_count(@classes) == @total.value()
 
-// Every verdict comes through here, so a count whose results or inputs don't add up stops the
-// program before it prints one.
+// Every verdict comes through here, so a count whose classes overlap, or whose results or inputs
+// don't add up, stops the program before it prints one.
 pub fn Odds.new(take results: Span, take classes: List<Class>, take total: Number) -> Odds {
+  claim result.results == old results
+    and result.classes == old classes
+    and result.total == old total
+
   var members = zero, inputs = zero
   for at, class in classes {
     invariant members.value() == result_count(classes[..at])
       and inputs.value() == input_count(classes[..at])
+    invariant every done in classes[..at] { done.size.value() > 0 and done.is_within(results) }
+    invariant every i in 1..at { classes[i - 1].comes_before(classes[i]) }
 
+    span = class.members.span
+    if span.first.is_below(results.first) or results.end.is_below(span.end) {
+      panic("a class has only declared results")
+    }
+
+    if at > 0 and not classes[at - 1].is_before(class) { panic("no result is in two classes") }
     if not class.size.is_positive() { panic("a class has results") }
     members = members.add(class.size)
     inputs = inputs.add(class.size.mul(class.weight))
   }
 
-  if results.is_empty() or members != results.size() { panic("every result is in one class") }
+  if results.is_empty() or members != results.size() { panic("every result is in a class") }
   if inputs != total { panic("the weights add up to the total") }
+  proof all_in_order(classes)
+  proof divided_up(classes, results)
   Odds { results, classes, total }
 }
 

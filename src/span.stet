@@ -6,6 +6,10 @@ pub data Span { first: Number, end: Number }
 
 pub fn Span.new(take first: Number, take end: Number) -> Span { Span { first, end } }
 
+pub spec fn Span.holds(self, n: Int) -> Bool { @first.value() <= n < @end.value() }
+
+pub spec fn Span.numbers(self) -> [Int] { range_list(@first.value(), @end.value()) }
+
 pub fn Span.only(n: Number) -> Span { Span(n, n.next()) }
 
 pub fn Span.last(self) -> Number { @end.previous() }

@@ -1,0 +1,133 @@
+// Why what's worked out for a whole class at once is true of the results, one by one.
+part of odds
+
+spec fn result_count(classes: [Class]) -> Int { classes.sum(class => class.size.value()) }
+
+spec fn input_count(classes: [Class]) -> Int {
+  classes.sum(class => class.size.value() * class.weight.value())
+}
+
+// Each class comes before all the later ones if it comes before the next.
+proof fn all_in_order(classes: [Class]) {
+  require every class in classes {
+    class.members.span.first.value() < class.members.span.end.value()
+  }
+
+  require every i in 1..classes.size { classes[i - 1].comes_before(classes[i]) }
+  claim every j in 0..classes.size {
+    every i in 0..j { classes[i].comes_before(classes[j]) }
+  }
+
+  if classes.size > 1 {
+    last = classes.size - 1
+    all_in_order(classes[..last])
+    prove every i in 0..last - 1 { classes[i].comes_before(classes[last - 1]) }
+    prove every i in 0..last { classes[i].comes_before(classes[last]) }
+  }
+}
+
+proof fn in_one_at_most(classes: [Class], n: Int) {
+  require every j in 0..classes.size {
+    every i in 0..j { classes[i].comes_before(classes[j]) }
+  }
+
+  claim classes_with(classes, n) <= 1
+
+  if classes.size > 0 {
+    last = classes.size - 1
+    in_one_at_most(classes[..last], n)
+    if classes[last].members.holds(n) {
+      prove every class in classes[..last] { not class.members.holds(n) }
+    }
+  }
+}
+
+proof fn none_past_the_end(set: Stripes, end: Int) {
+  require end >= set.span.end.value()
+  decreases end - set.span.end.value()
+  claim set.count_below(end) == set.count_below(set.span.end.value())
+
+  if end > set.span.end.value() { none_past_the_end(set, end - 1) }
+}
+
+// Adds up `f` of the classes that hold a number.
+spec fn sum_at(classes: [Class], n: Int, f: fn(Class) -> Int) -> Int {
+  classes.sum(class => if class.members.holds(n) { f(class) } else { 0 })
+}
+
+proof fn one_more_number(classes: [Class], n: Int, f: fn(Class) -> Int) {
+  claim classes.sum(class => class.members.count_below(n + 1) * f(class))
+    == classes.sum(class => class.members.count_below(n) * f(class)) + sum_at(classes, n, f)
+
+  if classes.size > 0 { one_more_number(classes[..classes.size - 1], n, f) }
+}
+
+proof fn regrouped_below(classes: [Class], first: Int, end: Int, f: fn(Class) -> Int) {
+  require first <= end, every class in classes { first <= class.members.span.first.value() }
+  decreases end - first
+  claim range_list(first, end).sum(n => sum_at(classes, n, f))
+    == classes.sum(class => class.members.count_below(end) * f(class))
+
+  if first < end {
+    regrouped_below(classes, first, end - 1, f)
+    one_more_number(classes, end - 1, f)
+  }
+}
+
+// A sum over the results can be taken a class at a time.
+proof fn regrouped(classes: [Class], results: Span, f: fn(Class) -> Int) {
+  require results.first.value() <= results.end.value()
+  require every class in classes { class.is_within(results) }
+  claim results.numbers().sum(n => sum_at(classes, n, f))
+    == classes.sum(class => class.size.value() * f(class))
+
+  end = results.end.value()
+  regrouped_below(classes, results.first.value(), end, f)
+  prove every class in classes { class.members.count_below(end) == class.size.value() } by {
+    none_past_the_end(class.members, end)
+  }
+
+  sum_same(
+    classes,
+    class => class.members.count_below(end) * f(class),
+    class => class.size.value() * f(class),
+  )
+}
+
+proof fn sum_of_ones(classes: [Class], n: Int) {
+  claim sum_at(classes, n, _ => 1) == classes_with(classes, n)
+
+  if classes.size > 0 { sum_of_ones(classes[..classes.size - 1], n) }
+}
+
+proof fn all_are_one(first: Int, end: Int, f: fn(Int) -> Int) {
+  require first <= end, every n in first..end { f(n) <= 1 }
+  decreases end - first
+  claim range_list(first, end).sum(f) <= end - first
+  claim if range_list(first, end).sum(f) == end - first {
+    every n in first..end { f(n) == 1 }
+  }
+
+  if first < end { all_are_one(first, end - 1, f) }
+}
+
+// If no result is in two classes, and their sizes add up, then none is left out.
+proof fn divided_up(classes: [Class], results: Span) {
+  require results.first.value() <= results.end.value()
+  require every class in classes { class.is_within(results) }
+  require every j in 0..classes.size {
+    every i in 0..j { classes[i].comes_before(classes[j]) }
+  }
+
+  require result_count(classes) == results.end.value() - results.first.value()
+  claim every n in results.first.value()..results.end.value() { classes_with(classes, n) == 1 }
+
+  (first, end) = (results.first.value(), results.end.value())
+  regrouped(classes, results, _ => 1)
+  prove every n in first..end { sum_at(classes, n, _ => 1) == classes_with(classes, n) <= 1 } by {
+    sum_of_ones(classes, n)
+    in_one_at_most(classes, n)
+  }
+
+  all_are_one(first, end, n => sum_at(classes, n, _ => 1))
+}
