@@ -103,7 +103,45 @@ pub fn Odds.new(take results: Span, take classes: List<Class>, take total: Numbe
   Odds { results, classes, total }
 }
 
+// The weight of one result. The claims below are stated in this, so they don't depend on how the
+// results are grouped.
+pub spec fn Odds.weight_at(self, n: Int) -> Int {
+  sum_at(@classes, n, class => class.weight.value())
+}
+
+pub spec fn Odds.has_weight(self, weight: Int) -> Bool {
+  any n in @results.first.value()..@results.end.value() { @weight_at(n) == weight }
+}
+
+pub spec fn Odds.is_highest(self, weight: Int) -> Bool {
+  @has_weight(weight)
+    and every n in @results.first.value()..@results.end.value() { @weight_at(n) <= weight }
+}
+
+pub spec fn Odds.is_lowest(self, weight: Int) -> Bool {
+  @has_weight(weight)
+    and every n in @results.first.value()..@results.end.value() { weight <= @weight_at(n) }
+}
+
+pub spec fn Odds.favors_none(self) -> Bool {
+  every n in @results.first.value()..@results.end.value() {
+    @weight_at(n) == @weight_at(@results.first.value())
+  }
+}
+
+// The results that have this weight, the lowest first.
+pub spec fn Odds.results_with(self, weight: Int) -> [Int] {
+  @results.numbers().filter(n => @weight_at(n) == weight)
+}
+
+pub proof fn Odds.weights_add_up(self) {
+  claim @results.numbers().sum(n => @weight_at(n)) == @total.value()
+
+  @sum_by_weight(weight => weight)
+}
+
 pub fn Odds.is_uniform(self) -> Bool {
+  claim result == @favors_none()
   claim result == every class in @classes { class.weight.value() == @classes[0].weight.value() }
 
   // Under a verdict of uniform, no result is favored: each has exactly its share of the total.
@@ -113,6 +151,7 @@ pub fn Odds.is_uniform(self) -> Bool {
     }
   }
 
+  proof @same_weights()
   proof equal_weights(@classes, @classes[0].weight.value())
   not @lowest_weight().is_below(@highest_weight())
 }
@@ -128,7 +167,9 @@ proof fn equal_weights(classes: [Class], weight: Int) {
 pub fn Odds.lowest_weight(self) -> Number {
   claim every class in @classes { result.value() <= class.weight.value() }
   claim any class in @classes { class.weight == result }
+  claim @is_lowest(result.value())
 
+  proof @same_weights()
   var lowest = @classes[0].weight
   for class in @classes { lowest = lowest.min(class.weight) }
 
@@ -138,7 +179,9 @@ pub fn Odds.lowest_weight(self) -> Number {
 pub fn Odds.highest_weight(self) -> Number {
   claim every class in @classes { class.weight.value() <= result.value() }
   claim any class in @classes { class.weight == result }
+  claim @is_highest(result.value())
 
+  proof @same_weights()
   var highest = @classes[0].weight
   for class in @classes { highest = highest.max(class.weight) }
 
@@ -150,8 +193,11 @@ pub fn Odds.highest_weight(self) -> Number {
 pub fn Odds.distance(self) -> Fraction {
   claim result.numerator.value() == gap_sum(@classes, result_count(@classes), @total.value())
   claim result.denominator.value() == 2 * result_count(@classes) * @total.value()
+  claim result.numerator.value()
+    == @results.numbers().sum(n => gap(@weight_at(n) * @results.numbers().size, @total.value()))
 
   count = @results.size()
+  proof @sum_by_weight(weight => gap(weight * count.value(), @total.value()))
   var gaps = zero
   for at, class in @classes {
     invariant gaps.value() == gap_sum(@classes[..at], count.value(), @total.value())
@@ -163,8 +209,15 @@ pub fn Odds.distance(self) -> Fraction {
 }
 
 pub fn Odds.count_with(self, weight: Number) -> Number {
+  claim result.value() == @results_with(weight.value()).size
+
+  proof @sum_by_weight(other => Int(other == weight.value()))
   var count = zero
-  for class in @classes {
+  for at, class in @classes {
+    invariant count.value()
+      == @classes[..at].sum(done => done.size.value() * Int(done.weight.value() == weight.value()))
+
+    proof class.weight.equals_by_value(weight)
     if class.weight == weight { count = count.add(class.size) }
   }
 
@@ -173,32 +226,78 @@ pub fn Odds.count_with(self, weight: Number) -> Number {
 
 // Returns the lowest results that have this weight, up to `limit` of them.
 pub fn Odds.first_with(self, weight: Number, limit: Size) -> List<Number> {
-  var found = List<Number>()
-  for class in @classes {
-    if class.weight != weight { continue }
-    if found.size == limit and found.all(result => result.is_below(class.members.span.first)) {
+  claim result.map(n => n.value()).is_prefix_of(@results_with(weight.value()))
+  claim result.size == min(limit, @results_with(weight.value()).size)
+
+  var found = List<Number>(), from = @results.first
+  while found.size < limit {
+    invariant found.size <= limit and @results.first.value() <= from.value() <= @results.end.value()
+    invariant found.map(n => n.value()) == @below_with(from.value(), weight.value())
+
+    next = @next_with(weight, from) else {
+      proof @none_between(from.value(), @results.end.value(), weight.value())
       break
     }
 
-    var from = class.members.span.first
-    for _ in 0..limit {
-      member = class.members.first_from(from) else break
-      found.push(member)
-      from = member.next()
-    }
-
-    found.sort_with((a, b) => a.is_below(b))
-    found.truncate(limit)
+    proof @none_between(from.value(), next.value(), weight.value())
+    found.push(next)
+    from = next.next()
   }
 
+  proof @none_between(from.value(), @results.end.value(), weight.value())
   found
 }
 
-pub fn Odds.weight_of(self, result: Number) -> Number {
-  require @results.has(result)
+// Returns the lowest result that has this weight and isn't below `from`.
+fn Odds.next_with(self, weight: Number, from: Number) -> Number? {
+  claim if result is some(next) {
+    from.value() <= next.value()
+      and @results.holds(next.value())
+      and @weight_at(next.value()) == weight.value()
+  }
 
-  start = @classes.partition_point(class => not result.is_below(class.members.span.end))
-  class = @classes[start..].first_where(class => class.members.has(result))
+  claim every n in max(from.value(), @results.first.value())..@results.end.value() {
+    if @weight_at(n) == weight.value() { result is some(next) and next.value() <= n }
+  }
+
+  proof @same_weights()
+  var lowest: Number? = none
+  for at, class in @classes {
+    invariant if lowest is some(next) {
+      from.value() <= next.value()
+        and @results.holds(next.value())
+        and @weight_at(next.value()) == weight.value()
+    }
+
+    invariant every done in @classes[..at] {
+      every n: Whole {
+        if done.weight.value() == weight.value()
+            and done.members.holds(n.value)
+            and from.value() <= n.value {
+          lowest is some(next) and next.value() <= n.value
+        }
+      }
+    }
+
+    span = class.members.span
+    proof class.weight.equals_by_value(weight)
+    if class.weight != weight or not from.is_below(span.end) { continue }
+    if lowest is some(next) and next.is_below(span.first) { continue }
+    member = class.members.first_from(from) else continue
+    proof @weighs_as_its_class(class, member.value())
+    lowest = member.min(lowest else member)
+  }
+
+  lowest
+}
+
+pub fn Odds.weight_of(self, n: Number) -> Number {
+  require @results.has(n)
+  claim result.value() == @weight_at(n.value())
+
+  start = @classes.partition_point(class => not n.is_below(class.members.span.end))
+  class = @classes[start..].first_where(class => class.members.has(n))
     else panic("every result is in a class")
+  proof @weighs_as_its_class(class, n.value())
   class.weight
 }

@@ -131,3 +131,100 @@ proof fn divided_up(classes: [Class], results: Span) {
 
   all_are_one(first, end, n => sum_at(classes, n, _ => 1))
 }
+
+proof fn only_its_class(classes: [Class], class: Class, n: Int, f: fn(Class) -> Int) {
+  claim if classes_with(classes, n) == 0 { sum_at(classes, n, f) == 0 }
+  claim if classes_with(classes, n) == 1 and classes.has(class) and class.members.holds(n) {
+    sum_at(classes, n, f) == f(class)
+  }
+
+  if classes.size > 0 { only_its_class(classes[..classes.size - 1], class, n, f) }
+}
+
+proof fn Odds.weighs_as_its_class(self, class: Class, n: Int) {
+  require @classes.has(class), class.members.holds(n)
+  claim @results.holds(n) and @weight_at(n) == class.weight.value()
+
+  only_its_class(@classes, class, n, each_class => each_class.weight.value())
+}
+
+// The results have just the weights that the classes have.
+proof fn Odds.same_weights(self) {
+  claim every n in @results.first.value()..@results.end.value() {
+    any class in @classes {
+      class.members.holds(n) and @weight_at(n) == class.weight.value()
+    }
+  }
+
+  claim every class in @classes { @has_weight(class.weight.value()) }
+
+  prove every n in @results.first.value()..@results.end.value() {
+    any class in @classes {
+      class.members.holds(n) and @weight_at(n) == class.weight.value()
+    }
+  } by {
+    if @classes.first_where(class => class.members.holds(n)) is some(class) {
+      @weighs_as_its_class(class, n)
+    }
+  }
+
+  prove every class in @classes { @has_weight(class.weight.value()) } by {
+    @weighs_as_its_class(class, last_member(class.members, class.members.span.end.value()))
+  }
+}
+
+spec fn last_member(set: Stripes, end: Int) -> Int {
+  decreases end - set.span.first.value()
+  claim if set.count_below(end) > 0 { set.holds(result) }
+
+  if end <= set.span.first.value() or set.holds(end - 1) {
+    end - 1
+  } else {
+    last_member(set, end - 1)
+  }
+}
+
+proof fn of_one_weight(classes: [Class], n: Int, f: fn(Int) -> Int) {
+  require classes_with(classes, n) == 1
+  claim f(sum_at(classes, n, class => class.weight.value()))
+    == sum_at(classes, n, class => f(class.weight.value()))
+
+  if classes.first_where(class => class.members.holds(n)) is some(home) {
+    only_its_class(classes, home, n, class => class.weight.value())
+    only_its_class(classes, home, n, class => f(class.weight.value()))
+  }
+}
+
+// A sum of something that only depends on a result's weight can be taken a class at a time.
+proof fn Odds.sum_by_weight(self, f: fn(Int) -> Int) {
+  claim @results.numbers().sum(n => f(@weight_at(n)))
+    == @classes.sum(class => class.size.value() * f(class.weight.value()))
+
+  regrouped(@classes, @results, class => f(class.weight.value()))
+  prove every n in @results.numbers() {
+    f(@weight_at(n)) == sum_at(@classes, n, class => f(class.weight.value()))
+  } by {
+    of_one_weight(@classes, n, f)
+  }
+
+  sum_same(
+    @results.numbers(),
+    n => f(@weight_at(n)),
+    n => sum_at(@classes, n, class => f(class.weight.value())),
+  )
+}
+
+spec fn Odds.below_with(self, end: Int, weight: Int) -> [Int] {
+  range_list(@results.first.value(), end).filter(n => @weight_at(n) == weight)
+}
+
+proof fn Odds.none_between(self, from: Int, end: Int, weight: Int) {
+  require @results.first.value() <= from <= end
+  decreases end - from
+  claim @below_with(from, weight).is_prefix_of(@below_with(end, weight))
+  claim if (every n in from..end { @weight_at(n) != weight }) {
+    @below_with(end, weight) == @below_with(from, weight)
+  }
+
+  if from < end { @none_between(from, end - 1, weight) }
+}
