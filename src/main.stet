@@ -44,6 +44,13 @@ fn run(options: Options) -> Exit {
   claim if succeeds and result is :uniform { odds.Odds.is_uniform returned true }
   claim if succeeds and result is :biased { odds.Odds.is_uniform returned false }
 
+  // The exit code is the verdict on the count that was printed.
+  claim if succeeds {
+    any report.summary(count, _) returned _ {
+      result == if count.odds.favors_none() { Exit.uniform } else { Exit.biased }
+    }
+  }
+
   program = compiler.compile(read_recipe(options.recipe))
   count = if options.method is some(method) {
     counter.count(program, method, Budget(options.max_steps))

@@ -28,10 +28,12 @@ pub fn Outcomes.describe(self) -> Text {
   "{which} ({@span().size()} in all)"
 }
 
-pub fn Outcomes.name_of(self, result: Number) -> Text {
+pub fn Outcomes.name_of(self, n: Number) -> Text {
+  claim if self is :numbers(_, _) { result == signed_decimal(n.value()) }
+
   match self {
-    :numbers(_, _) => "{result}"
-    :orders(item_count) => "[{order_at(result, item_count).map(item => "{item}").join(" ")}]"
+    :numbers(_, _) => "{n}"
+    :orders(item_count) => "[{order_at(n, item_count).map(item => "{item}").join(" ")}]"
   }
 }
 

@@ -9,47 +9,119 @@ import ./outcomes { Outcomes }
 const examples_shown = 6
 
 pub fn verdict(odds: Odds) -> Str {
+  claim result == if odds.favors_none() { "uniform" } else { "biased" }
+
   if odds.is_uniform() { "uniform" } else { "biased" }
 }
 
 pub fn summary(count: Count, outcomes: Outcomes) -> Text {
-  odds = count.odds
-  [
-    row("verdict", verdict(odds)),
-    row("results", outcomes.describe()),
-    row("counted by", count.method.title),
-    row("total weight", "{odds.total}"),
-    extreme("most likely", odds.highest_weight(), odds, outcomes),
-    extreme("least likely", odds.lowest_weight(), odds, outcomes),
-    row("distance", odds.distance().describe()),
-    row("expected bits", count.expected_bits.describe()),
-  ].join("")
-}
-
-fn row(label: Str, text: Str) -> Text { "{label.pad_end(15)}{text}\n" }
-
-fn extreme(label: Str, weight: Number, odds: Odds, outcomes: Outcomes) -> Text {
-  count = odds.count_with(weight)
-  names = odds.first_with(weight, examples_shown).map(result => outcomes.name_of(result))
-  unnamed = count.sub(Number(names.size))
-  which = if count != one and odds.is_uniform() {
-    "all of them"
-  } else if unnamed.is_zero() {
-    names.join(", ")
-  } else {
-    "{names.join(", ")} and {unnamed} more"
+  claim result.starts_with(
+    if count.odds.favors_none() { "verdict        uniform\n" } else { "verdict        biased\n" }
+  )
+  claim result.contains("\ntotal weight   " + signed_decimal(count.odds.total.value()) + "\n")
+  claim any weight: Number {
+    count.odds.is_highest(weight.value())
+      and result.contains("most likely    " + extreme(weight, count.odds, outcomes))
   }
 
+  claim any weight: Number {
+    count.odds.is_lowest(weight.value())
+      and result.contains("least likely   " + extreme(weight, count.odds, outcomes))
+  }
+
+  claim result.contains("distance       " + count.odds.distance().describe() + "\n")
+  claim result.ends_with("expected bits  " + count.expected_bits.describe() + "\n")
+
+  odds = count.odds
+  """
+    verdict        {verdict(odds)}
+    results        {outcomes.describe()}
+    counted by     {count.method.title}
+    total weight   {odds.total}
+    most likely    {extreme(odds.highest_weight(), odds, outcomes)}
+    least likely   {extreme(odds.lowest_weight(), odds, outcomes)}
+    distance       {odds.distance().describe()}
+    expected bits  {count.expected_bits.describe()}
+
+    """
+}
+
+// Returns two lines, on the results that have this weight and on their chance.
+fn extreme(weight: Number, odds: Odds, outcomes: Outcomes) -> Text {
+  claim result.starts_with(
+    ties(weight, odds, outcomes) + "\n               weight " + signed_decimal(weight.value())
+  )
+  claim result.ends_with(", chance " + Fraction(weight, odds.total).describe())
+
+  each_of = if odds.count_with(weight) == one { "" } else { " each" }
   chance = Fraction(weight, odds.total).describe()
-  row(label, which)
-    + row("", "weight {weight}{if count == one { "" } else { " each" }}, chance {chance}")
+  "{ties(weight, odds, outcomes)}\n               weight {weight}{each_of}, chance {chance}"
+}
+
+fn ties(weight: Number, odds: Odds, outcomes: Outcomes) -> Text {
+  claim if odds.first_with(weight, 6) returns named {
+    tied = odds.results_with(weight.value()).size
+    if odds.favors_none() and tied != 1 {
+      result == "all of them"
+    } else if tied <= 6 {
+      result == names(named, outcomes)
+    } else {
+      result == names(named, outcomes) + " and " + signed_decimal(tied - 6) + " more"
+    }
+  }
+
+  count = odds.count_with(weight)
+  if count != one and odds.is_uniform() { return "all of them" }
+  named = odds.first_with(weight, examples_shown)
+  unnamed = count.sub(Number(named.size))
+  if unnamed.is_zero() {
+    names(named, outcomes)
+  } else {
+    "{names(named, outcomes)} and {unnamed} more"
+  }
+}
+
+spec fn with_commas(numbers: [Number]) -> [u8] {
+  last = numbers.last() else return []
+  if numbers.size == 1 { return signed_decimal(last.value()) }
+  with_commas(numbers[..numbers.size - 1]) + ", " + signed_decimal(last.value())
+}
+
+fn names(results: [Number], outcomes: Outcomes) -> Text {
+  claim if outcomes is :numbers(_, _) { result == with_commas(results) }
+
+  var text = ""
+  for at, n in results {
+    invariant if outcomes is :numbers(_, _) { text == with_commas(results[..at]) }
+
+    if at > 0 { text.add(", ") }
+    text.add(outcomes.name_of(n))
+  }
+
+  text
 }
 
 // Passes `add` a line for each result, with its weight. There may be too many to hold in memory.
 pub fn list_weights<E>(odds: Odds, outcomes: Outcomes, add: fn([u8]) fails E) {
-  var result = odds.results.first
-  while odds.results.has(result) {
-    add("{outcomes.name_of(result)}\t{odds.weight_of(result)}\n")
-    result = result.next()
+  // Every result is listed once, in order, with its own weight.
+  claim before add_line(line, _) {
+    any n: Number {
+      n.value() == odds.results.first.value() + add_line.calls.size
+        and line == outcomes.name_of(n) + "\t" + signed_decimal(odds.weight_at(n.value())) + "\n"
+    }
+  }
+
+  claim if succeeds { add_line.calls.size == odds.results.numbers().size }
+
+  var n = odds.results.first
+  while odds.results.has(n) {
+    invariant n.value() == odds.results.first.value() + add_line.calls.size
+      and n.value() <= odds.results.end.value()
+
+    add_line("{outcomes.name_of(n)}\t{odds.weight_of(n)}\n", add)
+    n = n.next()
   }
 }
+
+// A claim can speak of the calls of this, but not of a closure's.
+fn add_line<E>(line: Str, add: fn([u8]) fails E) { add(line) }
