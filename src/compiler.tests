@@ -46,6 +46,35 @@ test "sizes are checked" {
     == "line 1: this is nested too deeply"
 }
 
+test "a constant lasts until the end of its block" {
+  expect complaint("results 0 to 1; if bits(1) \{ const k = 1; return k }; return k")
+    == "line 1: `k` may have no value here"
+  expect complaint("results 0 to 1; for i from 0 to 1 \{ const k = i }; k = 1; return k") == "none"
+}
+
+test "a constant's `and` and `or` give 1 or 0, and skip what they don't need" {
+  (left, right) = (each(0, 5), each(0, 7))
+  declared = compile("results {left} and {right} to {left} or {right}").outcomes
+  expect declared == :numbers(Number(Int(left * right > 0)), Number(Int(left + right > 0)))
+  expect compile("results 0 and 1 / 0 to 2 or 1 / 0").outcomes == :numbers(zero, Number(1))
+  expect complaint("results 0 to bit_length(-1)")
+    == "line 1: -1 is negative, so it has no bit length"
+}
+
+test "a recipe is too large just past the limits that NOTES.md gives" {
+  expect complaint("shuffle 256") == "none"
+  expect complaint("shuffle 257") == "line 1: too large to count: the number of items is over 256"
+  expect complaint("results 0 to 0x{"f".repeat(4096)}") == "none"
+  expect complaint("results 0 to 0x1{"0".repeat(4096)}")
+    == "line 1: too large to count: a number has more than 16384 bits"
+
+  // The result takes the place of one variable.
+  settings = List.filled_by(1000, n => "v{n} = 0")
+  expect complaint("results 0 to 1; {settings[1..].join("; ")}") == "none"
+  expect complaint("results 0 to 1; {settings.join("; ")}")
+    == "line 1: too large to count: the recipe has more than 1000 values"
+}
+
 test "one attempt can't affect the next" {
   expect complaint(
     "results 0 to 9; n = 0\ntry forever \{\nn = n + 1\nreject if bits(1) }; return n"

@@ -52,6 +52,10 @@ data Exits { paths: List<Path>, expected_bits: Fraction }
 // Tries the method that suits the recipe's size. If that's refused as too large, the other method
 // starts afresh, with a budget of its own.
 pub fn count_either_way(program: Program, budget: Budget) -> Count uses nothing {
+  // The answer is one whole count, and a mistake that the first method finds is final.
+  claim if succeeds { last count returned whole and identical(whole, result) }
+  claim if succeeds { count never failed Refusal { cause: :mistake, .. } }
+
   bits =
     program.code.sum(instruction => if instruction.action is :draw(_, width) { width } else { 0 })
   methods: [Method; 2] = if bits <= small_recipe_bits {

@@ -63,6 +63,38 @@ test "a recipe that takes too many steps is refused" (method: Method) {
     == "line 2: too large to count: it takes more than 600 steps"
 }
 
+test "wherever the steps run out, the recipe is refused and no part of a count is given" {
+  set_time_limit(120s)
+  method = each(Method.all)
+  program = compiler.compile(
+    each(
+      "results 0 to 4; x = bits(2); if x \{ x = x + bits(1) }; return x",
+      "results 0 to 2; try 2 times \{ try forever \{ x = bits(2); reject if x == 0 }; reject if x == 3 } fallback \{ x = 0 }; return x",
+      "results 0 to 21; if bits(1) \{ return bits(3) * 3 }; return bits(2) * 2",
+      "shuffle 3; swap 2, bits(2) % 3; swap 1, bits(1)",
+    )
+  )
+
+  whole = count(program, method, Budget())
+  var limit = 0
+  loop {
+    counted = count(program, method, Budget(limit)) catch e {
+      expect e.cause == :too_large
+      limit += 1
+      continue
+    }
+
+    expect counted == whole and limit > 100
+    break
+  }
+}
+
+test "a mistake is reported if only the second method gets as far as it" {
+  program = compiler.compile("results 0 to 4; return bits(16) * 6 >> 16")
+  expect count(program, :enumeration, Budget(10_000)) fails Refusal { cause: :too_large, .. }
+  expect count_either_way(program, Budget(10_000)) fails Refusal { cause: :mistake, .. }
+}
+
 test "an uncapped loop counts the inputs that it accepts" (method: Method) {
   source = "results 0 to 5; try forever \{ x = bits(8); reject if x >= 252 }; return x % 6"
   expect method.weights(source) == "42 42 42 42 42 42 of 252"

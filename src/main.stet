@@ -51,6 +51,9 @@ fn run(options: Options) -> Exit {
     }
   }
 
+  // Nothing is printed until a count has been finished.
+  claim before io.with_stdout(_) { counter.count returned _ }
+
   program = compiler.compile(read_recipe(options.recipe))
   count = if options.method is some(method) {
     counter.count(program, method, Budget(options.max_steps))
