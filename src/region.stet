@@ -9,11 +9,30 @@ import ./number { Number, one, zero }
 import ./program { Slot }
 import ./span { Span }
 import ./stripes { Division, Pattern, Stripes }
-import ./value { Axis, Value }
+import ./value { Axis, Point, Value, sum_at }
 
-// No source is empty. A source's division has a positive scale, with no factor in common with its
+// No source is empty, and the scale of a source's division has no factor in common with its
 // divisor.
 pub type Region { pub readonly sources: List<Stripes> = [], pub readonly values: List<Value?> }
+  claim every source in @sources { has_positive_scale(source) }
+
+spec fn has_positive_scale(source: Stripes) -> Bool {
+  if source.pattern is some(pattern) { pattern.division.scale.value() > 0 } else { true }
+}
+
+// Says that the point is one of the region's inputs, with the quotients and remainders it has.
+pub spec fn Region.holds(self, point: Point) -> Bool {
+  every source in 0..@sources.size { @source_holds(source, point) }
+}
+
+pub spec fn Region.source_holds(self, source: Int, point: Point) -> Bool {
+  stripes = @sources.get(source) else return false
+  input = point.along(source, :input)
+  pattern = stripes.pattern else return stripes.holds(input)
+  stripes.holds(input)
+    and point.along(source, :quotient) == pattern.division.quotient_at(input)
+    and point.along(source, :remainder) == pattern.division.remainder_at(input)
+}
 
 pub fn Region.new(slot_count: Size) -> Region { Region { values: List.filled(slot_count, none) } }
 
@@ -39,11 +58,16 @@ pub fn Region.pattern(self, source: Size) -> Pattern {
 
 // Returns a span that holds every number which the axis takes, and perhaps some others.
 pub fn Region.range(self, axis: Axis) -> Span {
+  claim every point: Point {
+    if @holds(point) { result.holds(point.along(axis.source, axis.part)) }
+  }
+
   span = @sources[axis.source].span
   match axis.part {
     :input => span
     :quotient => {
       division = @pattern(axis.source).division
+      proof division.keeps_order(span.first.value(), span.end.value() - 1)
       Span(division.quotient(span.first), division.quotient(span.last()).next())
     }
     :remainder => @pattern(axis.source).window
@@ -52,10 +76,26 @@ pub fn Region.range(self, axis: Axis) -> Span {
 
 // Returns a span that holds every number which the value takes, and perhaps some others.
 pub fn Region.bounds(self, value: Value) -> Span {
+  claim every point: Point {
+    if @holds(point) { result.holds(value.at(point)) }
+  }
+
   var low = value.constant, high = value.constant
-  for term in value.terms {
+  for done, term in value.terms {
+    invariant every point: Point {
+      if @holds(point) {
+        low.value() <= value.constant.value() + sum_at(value.terms[..done], point) <= high.value()
+      }
+    }
+
     range = @range(term.axis)
     (a, b) = (term.factor.mul(range.first), term.factor.mul(range.last()))
+    prove every point: Point {
+      if @holds(point) {
+        min(a.value(), b.value()) <= term.at(point) <= max(a.value(), b.value())
+      }
+    }
+
     low = low.add(a.min(b))
     high = high.add(a.max(b))
   }
@@ -87,7 +127,15 @@ fn Region.value_at(self, value: Value, inputs: [Number]) -> Number {
 // A source's input, quotient and remainder are related, so a value has many formulas. This returns
 // one that uses a single axis of each source, where there is one.
 pub fn Region.simplified(self, take value: Value) -> Value {
+  claim every point: Point {
+    if @holds(point) { result.at(point) == (old value).at(point) }
+  }
+
   for source, stripes in @sources {
+    invariant every point: Point {
+      if @holds(point) { value.at(point) == (old value).at(point) }
+    }
+
     pattern = stripes.pattern else continue
     if value.terms.count(term => term.axis.source == source) < 2 { continue }
     Division { scale, offset, divisor } = pattern.division
@@ -98,6 +146,10 @@ pub fn Region.simplified(self, take value: Value) -> Value {
       .plus(offset)
       .sub(Value.along(source, :quotient).times(divisor))
       .sub(Value.along(source, :remainder))
+    prove every point: Point {
+      if @holds(point) { nothing.at(point) == 0 }
+    }
+
     value = value.add(nothing.times(value.factor(source, :remainder)))
     by_remainder = value.sub(nothing.times(value.factor(source).div(scale)))
     if by_remainder.terms.count(term => term.axis.source == source) == 1 { value = by_remainder }

@@ -18,6 +18,11 @@ pub spec fn Division.remainder_at(self, n: Int) -> Int {
   (@scale.value() * n + @offset.value()).floor_mod(@divisor.value())
 }
 
+pub proof fn Division.keeps_order(self, low: Int, high: Int) {
+  require @scale.value() > 0
+  claim every n in low..=high { @quotient_at(low) <= @quotient_at(n) <= @quotient_at(high) }
+}
+
 pub fn Division.quotient(self, n: Number) -> Number { @scale.mul(n).add(@offset).div(@divisor) }
 
 pub fn Division.remainder(self, n: Number) -> Number { @scale.mul(n).add(@offset).mod(@divisor) }
