@@ -1,14 +1,31 @@
 // The recipe's operators, applied to a whole region of inputs at once. Each function either gives
 // an answer that's exact at every input of the region, or fails with the Split that it needs first.
-import ./number { Number, one, power_of_two, zero }
+part intervals_proofs
+
+import ./number { Number, one, power_of_two, quotient_is, zero }
 import ./operators { Operator, check_division, check_size, shift_factor, truth }
 import ./region { Region }
 import ./span { Span }
 import ./split { Split, cheapest, to_fix, to_undivide, to_untangle }
 import ./stripes { Division }
-import ./value { Value }
+import ./value { Point, Value }
 
 pub fn apply(region: Region, operator: Operator, left: Value, right: Value) -> Value {
+  // No input of the region goes wrong here.
+  claim if succeeds {
+    every point: Point {
+      if region.holds(point) { operator.allows(left.at(point), right.at(point)) }
+    }
+  }
+
+  claim if succeeds and not operator.is_bitwise() {
+    every point: Point {
+      if region.holds(point) {
+        result.at(point) == operator.meaning(left.at(point), right.at(point))
+      }
+    }
+  }
+
   if left.terms.is_empty() and right.terms.is_empty() {
     return Value(operator.apply(left.constant, right.constant))
   }
@@ -40,21 +57,41 @@ pub fn apply(region: Region, operator: Operator, left: Value, right: Value) -> V
 
 // Returns the one number that a value is.
 pub fn constant(region: Region, value: Value) -> Number {
+  claim if succeeds {
+    every point: Point { result.value() == value.at(point) }
+  }
+
   if not value.terms.is_empty() { fail to_fix(region, value) }
   value.constant
 }
 
 fn product(region: Region, left: Value, right: Value) -> Value {
+  claim if succeeds {
+    every point: Point { result.at(point) == left.at(point) * right.at(point) }
+  }
+
   if left.terms.is_empty() { return right.times(left.constant) }
   if right.terms.is_empty() { return left.times(right.constant) }
   fail cheapest(region, [to_fix(region, left), to_fix(region, right)])
 }
 
 pub fn is_equal(region: Region, left: Value, right: Value) -> Bool {
+  claim if succeeds {
+    every point: Point {
+      if region.holds(point) { result == (left.at(point) == right.at(point)) }
+    }
+  }
+
   not is_below(region, left, right) and not is_below(region, right, left)
 }
 
 pub fn is_below(region: Region, left: Value, right: Value) -> Bool {
+  claim if succeeds {
+    every point: Point {
+      if region.holds(point) { result == (left.at(point) < right.at(point)) }
+    }
+  }
+
   if left.terms.is_empty() and right.terms.is_empty() {
     return left.constant.is_below(right.constant)
   }
@@ -86,29 +123,59 @@ fn sign_change(factor: Number, offset: Number) -> Number {
 }
 
 fn checked_divisor(region: Region, dividend: Value, divisor: Value) -> Number {
+  claim if succeeds {
+    every point: Point {
+      if region.holds(point) {
+        dividend.at(point) >= 0 and result.value() == divisor.at(point) > 0
+      }
+    }
+  }
+
   // A fault is reported even if the divisor has too many values to go through.
   if is_below(region, dividend, Value(zero)) or is_below(region, divisor, Value(one)) {
     check_division(region.example(dividend), region.example(divisor))
+    panic("what's wrong at every input is wrong at the example")
   }
 
   constant(region, divisor)
 }
 
 fn remainder(region: Region, value: Value, divisor: Number) -> Value {
+  require divisor.is_positive()
+  claim if succeeds {
+    every point: Point {
+      if region.holds(point) {
+        result.at(point) == value.at(point).floor_mod(divisor.value())
+      }
+    }
+  }
+
   region.simplified(value.sub(quotient(region, value, divisor).times(divisor)))
 }
 
 // Divides by a positive number, and rounds down.
 fn quotient(region: Region, value: Value, divisor: Number) -> Value {
+  require divisor.is_positive()
+  claim if succeeds {
+    every point: Point {
+      if region.holds(point) {
+        result.at(point) == value.at(point).floor_div(divisor.value())
+      }
+    }
+  }
+
   if evident_quotient(region, value, divisor) is some(evident) { return evident }
   (whole, rest) = value.split_multiples(divisor)
+  proof multiples_apart(value, whole, rest, divisor.value())
 
   // Dividing by a factor of the divisor first can leave fewer terms, as with the digits of a
   // number.
   var largest = zero
   for term in rest.terms { largest = largest.max(term.factor.abs()) }
   common = largest.gcd(divisor)
+  proof number.nothing_left_in_common(largest.value(), divisor.value(), common.value())
   if common != one and evident_quotient(region, rest, common) is some(coarse) {
+    proof in_two_steps(rest, common.value(), divisor.value())
     return whole.add(quotient(region, coarse, divisor.div(common)))
   }
 
@@ -116,17 +183,37 @@ fn quotient(region: Region, value: Value, divisor: Number) -> Value {
   source = term.axis.source
   if term.axis.part != :input { fail to_undivide(region, source) }
   if term.factor.is_negative() {
+    proof mirrored(rest, divisor.value())
     return whole.sub(quotient(region, rest.neg().plus(divisor.previous()), divisor))
+  }
+
+  prove every point: Point {
+    rest.at(point) == term.factor.value() * point.along(source, :input) + rest.constant.value()
   }
 
   division = Division { scale: term.factor, offset: rest.constant, divisor }
   pattern = region.sources[source].pattern else fail Split.divide(source, division)
   if pattern.division != division { fail to_undivide(region, source) }
+  prove every point: Point {
+    if region.holds(point) {
+      point.along(source, :quotient) == division.quotient_at(point.along(source, :input))
+    }
+  }
+
   whole.add(Value.along(source, :quotient))
 }
 
 // Returns the quotient if the terms that the divisor doesn't go into are too small to change it.
 fn evident_quotient(region: Region, value: Value, divisor: Number) -> Value? {
+  require divisor.is_positive()
+  claim if result is some(evident) {
+    every point: Point {
+      if region.holds(point) {
+        evident.at(point) == value.at(point).floor_div(divisor.value())
+      }
+    }
+  }
+
   (whole, rest) = value.split_multiples(divisor)
   bounds = region.bounds(rest)
   lowest = bounds.first.div(divisor)

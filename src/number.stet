@@ -62,8 +62,16 @@ pub fn Number.to_int(self) -> Int? {
   if self is :small(n) { n } else { none }
 }
 
+pub spec fn is_length_of(length: Int, n: Int) -> Bool {
+  n < Int(2).power(length) and (length == 0 or Int(2).power(length - 1) <= n)
+}
+
 // Returns how many bits the number takes without its sign, which is 0 for zero.
 pub fn Number.bit_length(self) -> Int {
+  claim result >= 0
+  claim if @value() >= 0 { is_length_of(result, @value()) }
+
+  proof powers_of_two_agree()
   match self {
     :small(n) => if n == Int.min_value() { 64 } else { n.abs().bit_width() }
     :large(n) => n.magnitude.bit_length()
@@ -143,9 +151,20 @@ proof fn powers_agree(base: Int, exponent: Int) {
   if exponent > 0 { powers_agree(base, exponent - 1) }
 }
 
+proof fn powers_of_two_agree() {
+  claim every n: Size {
+    big.power(2, n) == Int(2).power(n) and 1 << n == Int(2).power(n)
+  } by {
+    powers_agree(2, n)
+    shift_is_power(n)
+  }
+}
+
 pub fn power_of_two(exponent: Size) -> Number {
   claim result.value() > 0
+  claim result.value() == Int(2).power(exponent)
 
+  proof powers_of_two_agree()
   if exponent < 63 { :small(1 << exponent) } else { narrowed(one.widened().shl(exponent)) }
 }
 

@@ -1,4 +1,6 @@
 // What a recipe's operators mean. Numbers never wrap, and a comparison gives 1 or 0.
+part meaning
+
 import ./number { Number, one, power_of_two, zero }
 import ./refusal { mistake, too_large }
 
@@ -29,6 +31,14 @@ pub table Operator | symbol: Str | precedence: Int {
 }
 
 pub fn Operator.apply(self, left: Number, right: Number) -> Number {
+  claim if succeeds { @allows(left.value(), right.value()) }
+
+  // The package `big` has no claims about its `bit_and`.
+  claim if succeeds and not @is_bitwise() {
+    result.value() == @meaning(left.value(), right.value())
+  }
+
+  proof left.equals_by_value(right)
   answer = match self {
     :equal => truth(left == right)
     :unequal => truth(left != right)
@@ -65,6 +75,10 @@ pub fn check_size(n: Number) {
 
 // Returns the power of two that a shift multiplies or divides by.
 pub fn shift_factor(places: Number) -> Number {
+  claim if succeeds {
+    places.value() >= 0 and result.value() == Int(2).power(places.value())
+  }
+
   if places.is_negative() {
     fail mistake("a shift can be by {places}, which is negative")
   }
