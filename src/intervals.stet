@@ -2,6 +2,7 @@
 // an answer that's exact at every input of the region, or fails with the Split that it needs first.
 part intervals_proofs
 
+import ./bit_laws { and_of, by_common_bits, highest_run, nothing_in_common, with_zero }
 import ./number { Number, one, power_of_two, quotient_is, zero }
 import ./operators { Operator, check_division, check_size, shift_factor, truth }
 import ./region { Region }
@@ -18,7 +19,10 @@ pub fn apply(region: Region, operator: Operator, left: Value, right: Value) -> V
     }
   }
 
-  claim if succeeds and not operator.is_bitwise() {
+  // The formula is exact at every input, except that plain numbers are left to `Operator.apply`.
+  claim if succeeds
+      and (left.terms.size + right.terms.size > 0
+        or not operator.is_only_tested(left.constant, right.constant)) {
     every point: Point {
       if region.holds(point) {
         result.at(point) == operator.meaning(left.at(point), right.at(point))
@@ -30,6 +34,7 @@ pub fn apply(region: Region, operator: Operator, left: Value, right: Value) -> V
     return Value(operator.apply(left.constant, right.constant))
   }
 
+  proof bit_laws_hold(left, right)
   answer = region.simplified(match operator {
     :equal => Value(truth(is_equal(region, left, right)))
     :unequal => Value(truth(not is_equal(region, left, right)))
@@ -222,6 +227,13 @@ fn evident_quotient(region: Region, value: Value, divisor: Number) -> Value? {
 
 // Returns `left & right`.
 fn common_bits(region: Region, left: Value, right: Value) -> Value {
+  claim if succeeds {
+    every point: Point {
+      if region.holds(point) { result.at(point) == and_of(left.at(point), right.at(point)) }
+    }
+  }
+
+  proof bit_laws_hold(left, right)
   if fits_below(region, left, right) or fits_below(region, right, left) { return Value(zero) }
   if right.terms.is_empty() { return masked(region, left, right.constant) }
   if left.terms.is_empty() { return masked(region, right, left.constant) }
@@ -230,12 +242,32 @@ fn common_bits(region: Region, left: Value, right: Value) -> Value {
 
 // Returns true if all the bits of `low` are known to be below those of `high`.
 fn fits_below(region: Region, low: Value, high: Value) -> Bool {
+  claim if result {
+    every point: Point {
+      if region.holds(point) { and_of(high.at(point), low.at(point)) == 0 }
+    }
+  }
+
   bounds = region.bounds(low)
-  (_, rest) = high.split_multiples(power_of_two(bounds.last().bit_length()))
-  not bounds.first.is_negative() and rest == Value(zero)
+  (whole, rest) = high.split_multiples(power_of_two(bounds.last().bit_length()))
+  if bounds.first.is_negative() or rest != Value(zero) { return false }
+  prove every point: Point {
+    if region.holds(point) { and_of(high.at(point), low.at(point)) == 0 }
+  } by {
+    nothing_in_common(low.at(point), whole.at(point), bounds.last().bit_length())
+  }
+
+  true
 }
 
 fn masked(region: Region, value: Value, mask: Number) -> Value {
+  claim if succeeds {
+    every point: Point {
+      if region.holds(point) { result.at(point) == and_of(value.at(point), mask.value()) }
+    }
+  }
+
+  proof bit_laws_hold(value, Value(mask))
   if not mask.is_negative() { return masked_runs(region, value, mask) }
   value.sub(masked_runs(region, value, mask.neg().previous()))
 }
@@ -243,16 +275,38 @@ fn masked(region: Region, value: Value, mask: Number) -> Value {
 // Each run of ones in the mask keeps the difference between two remainders.
 fn masked_runs(region: Region, value: Value, mask: Number) -> Value {
   require not mask.is_negative()
+  claim if succeeds {
+    every point: Point {
+      if region.holds(point) { result.at(point) == and_of(value.at(point), mask.value()) }
+    }
+  }
 
   var kept = Value(zero), rest = value, runs = mask
   while not runs.is_zero() {
-    above = power_of_two(runs.bit_length())
-    lowest = power_of_two(above.previous().sub(runs).bit_length())
+    invariant runs.value() >= 0
+    invariant every point: Point {
+      if region.holds(point) {
+        and_of(value.at(point), mask.value())
+          == kept.at(point) + and_of(rest.at(point), runs.value())
+      }
+    }
+
+    end = runs.bit_length()
+    above = power_of_two(end)
+    start = above.previous().sub(runs).bit_length()
+    lowest = power_of_two(start)
+    prove every point: Point {
+      bit_laws.splits_at(rest.at(point), runs.value(), lowest.value(), above.value())
+    } by {
+      highest_run(rest.at(point), runs.value(), start, end)
+    }
+
     from_top = remainder(region, rest, above)
     rest = remainder(region, from_top, lowest)
     kept = kept.add(from_top).sub(rest)
     runs = runs.mod(lowest)
   }
 
+  prove every point: Point { and_of(rest.at(point), 0) == 0 } by { with_zero(rest.at(point)) }
   kept
 }

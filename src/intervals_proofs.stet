@@ -1,4 +1,4 @@
-// The laws of division behind `quotient`.
+// The laws behind the interval rules, stated for formulas.
 part of intervals
 
 // The multiples of the divisor can be divided on their own.
@@ -37,5 +37,11 @@ proof fn mirrored(value: Value, divisor: Int) {
     value.at(point).floor_div(divisor) == -(divisor - 1 - value.at(point)).floor_div(divisor)
   } by {
     quotient_is(divisor - 1 - value.at(point), divisor, -value.at(point).floor_div(divisor))
+  }
+}
+
+proof fn bit_laws_hold(left: Value, right: Value) {
+  claim every point: Point { bit_laws.follows_from_and(left.at(point), right.at(point)) } by {
+    by_common_bits(left.at(point), right.at(point))
   }
 }

@@ -32,7 +32,10 @@ pub spec fn Operator.meaning(self, a: Int, b: Int) -> Int {
   }
 }
 
-pub spec fn Operator.is_bitwise(self) -> Bool { self is :bit_or | :bit_xor | :bit_and }
+// The package `big` has no claims about its `bit_and`, which numbers beyond an Int go to.
+pub spec fn Operator.is_only_tested(self, a: Number, b: Number) -> Bool {
+  self is :bit_or | :bit_xor | :bit_and and (a is :large(_) or b is :large(_))
+}
 
 // Halving ends at 0, or at -1, which has endless ones.
 pub spec fn Operator.bit_by_bit(self, a: Int, b: Int) -> Int {

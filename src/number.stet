@@ -2,6 +2,7 @@
 part gcd
 
 import big
+import ./bit_laws
 
 // A number is `large` only if it doesn't fit in an Int, so `==` compares values.
 pub type Number = small(Int) | large(Frozen<Large>)
@@ -196,6 +197,12 @@ pub fn Number.ceil_div(self, divisor: Number) -> Number { @previous().div(diviso
 
 // A negative number acts as two's complement, with endless ones at the top.
 pub fn Number.bit_and(self, other: Number) -> Number {
-  if self is :small(a) and other is :small(b) { return :small(a & b) }
+  claim if self is :small(a) and other is :small(b) { result.value() == bit_laws.and_of(a, b) }
+
+  if self is :small(a) and other is :small(b) {
+    proof bit_laws.on_words(a, b)
+    return :small(a & b)
+  }
+
   narrowed(@widened().bit_and(other.widened()))
 }

@@ -1,6 +1,7 @@
 // What a recipe's operators mean. Numbers never wrap, and a comparison gives 1 or 0.
 part meaning
 
+import ./bit_laws
 import ./number { Number, one, power_of_two, zero }
 import ./refusal { mistake, too_large }
 
@@ -32,13 +33,12 @@ pub table Operator | symbol: Str | precedence: Int {
 
 pub fn Operator.apply(self, left: Number, right: Number) -> Number {
   claim if succeeds { @allows(left.value(), right.value()) }
-
-  // The package `big` has no claims about its `bit_and`.
-  claim if succeeds and not @is_bitwise() {
+  claim if succeeds and not @is_only_tested(left, right) {
     result.value() == @meaning(left.value(), right.value())
   }
 
   proof left.equals_by_value(right)
+  proof bit_laws.by_common_bits(left.value(), right.value())
   answer = match self {
     :equal => truth(left == right)
     :unequal => truth(left != right)
