@@ -47,6 +47,56 @@ test "a uniform recipe is reported, and exits with 0" with scenarios {
   })
 }
 
+test "a shuffle's orders are named and listed, by either method" with scenarios {
+  (option, title) = each(("enumeration", "enumeration"), ("intervals", "interval arithmetic"))
+
+  // Of the eight draws, three pick position 0, three pick 1 and two leave the order alone.
+  expected = """
+    verdict        biased
+    results        the orders of 3 items (6 in all)
+    counted by     {title}
+    total weight   8
+    most likely    [0 2 1], [2 1 0]
+                   weight 3 each, chance 3/8 (0.375)
+    least likely   [1 0 2], [1 2 0], [2 0 1]
+                   weight 0 each, chance 0
+    distance       1/2 (0.5)
+    expected bits  3
+
+    [0 1 2]\t2
+    [0 2 1]\t3
+    [1 0 2]\t0
+    [1 2 0]\t0
+    [2 0 1]\t0
+    [2 1 0]\t3
+
+    """
+  with_tool(() => {
+    expect run_command("- --each --method {option}", input: "shuffle 3; swap 2, bits(3) % 3")
+      == CommandResult { exit_code: 1, stdout: expected }
+  })
+}
+
+test "a result that stands alone is named alone, however slight its bias" with scenarios {
+  expected = """
+    verdict        biased
+    results        -1 to 1 (3 in all)
+    counted by     interval arithmetic
+    total weight   18446744073709551616
+    most likely    -1
+                   weight 6148914691236517206, chance 3074457345618258603/9223372036854775808 (about 0.333333)
+    least likely   0, 1
+                   weight 6148914691236517205 each, chance 6148914691236517205/18446744073709551616 (about 0.333333)
+    distance       1/27670116110564327424 (about 3.61401e-20)
+    expected bits  64
+
+    """
+  with_tool(() => {
+    expect run_command("-", input: "results -1 to 1; return bits(64) % 3 - 1")
+      == CommandResult { exit_code: 1, stdout: expected }
+  })
+}
+
 test "a long tie is cut short" with scenarios {
   with_tool(() => {
     printed = run_command("-", input: "results 0 to 99; return bits(8) % 100").stdout
