@@ -41,6 +41,11 @@ test "bits that only some inputs draw are counted for just those" (method: Metho
   expect method.bits_used("results 0 to 1; return bits(2) or bits(1)") == "9/4 (2.25)"
 }
 
+test "anything but 0 is true, whether or not it's a constant" (method: Method) {
+  condition = each("-1", "2", "2 ** 64", "bits(1) - 2", "bits(1) + 1 << 64")
+  expect method.counted("results 1 to 1; if {condition} \{ return 1 }; return 0").odds.is_uniform()
+}
+
 test "a recipe that goes wrong on one input gets no verdict" (method: Method) {
   expect method.complaint("results 0 to 6\nreturn bits(3)")
     == "line 2: this can return 7, but the results are 0 to 6"
