@@ -185,6 +185,17 @@ test "tells Fisher and Yates's shuffle from its well-known mistakes" (method: Me
     == "line 3: this can swap position 3, but the positions are 0 to 2"
 }
 
+test "what comes straight after an attempt's last `reject` is only done once it's accepted" (
+  method: Method,
+) {
+  rejection = "if bits(1) \{} else \{ reject }"
+  expect method.weights("shuffle 2; try 2 times \{ {rejection}; swap 0, 1 } fallback \{}")
+    == "1 3 of 4"
+  expect method.weights(
+    "results 0 to 9; n = 0; try 2 times \{ {rejection}; n = n + 9 } fallback \{}; return n"
+  ) == "1 0 0 0 0 0 0 0 0 3 of 4"
+}
+
 test "paths that reach the same order merge" (method: Method) {
   expect method.complaint(shuffle(4, "0 to 3", "4") + "\nfor i from 1 to 100 \{ swap 0, bits(2) }")
     == "none"

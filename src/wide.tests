@@ -104,6 +104,12 @@ test "draws can be put together into a wider one" {
     == "all 16"
 }
 
+test "a wide number can be put together upside down, or summed from many small draws" {
+  expect extremes("{big_prime}; return (2 ** 64 - 1 - (bits(32) << 32) - bits(32)) % n") == uneven
+  expect extremes("results 0 to 64; n = 0; for i from 1 to 64 \{ n = n + bits(1) }; return n")
+    == "1 of 1832624140942590534, 2 of 1"
+}
+
 test "a capped loop's fallback counts in a wide recipe" {
   source = """
     {big_prime}
