@@ -5,12 +5,6 @@ import ./operators { Operator }
 
 pub spec fn and_of(a: Int, b: Int) -> Int { Operator.bit_and.bit_by_bit(a, b) }
 
-// This is true even where the recursion stops.
-proof fn lowest_bit(a: Int, b: Int) {
-  claim and_of(a, b)
-    == 2 * and_of(a.floor_div(2), b.floor_div(2)) + min(a.floor_mod(2), b.floor_mod(2))
-}
-
 pub spec fn follows_from_and(a: Int, b: Int) -> Bool {
   and_of(b, a) == and_of(a, b)
     and and_of(a, -b - 1) == a - and_of(a, b)
@@ -37,7 +31,6 @@ proof fn with_ones(a: Int, length: Int) {
   decreases length
   claim and_of(a, Int(2).power(length) - 1) == a
 
-  lowest_bit(a, Int(2).power(length) - 1)
   if length > 0 { with_ones(a.floor_div(2), length - 1) }
 }
 
@@ -49,13 +42,7 @@ proof fn high_and_low(a_high: Int, a_low: Int, b_high: Int, b_low: Int, place: I
     == and_of(a_high, b_high) * Int(2).power(place) + and_of(a_low, b_low)
 
   if place > 0 {
-    half = Int(2).power(place - 1)
-    (a, b) = (a_high * 2 * half + a_low, b_high * 2 * half + b_low)
     high_and_low(a_high, a_low.floor_div(2), b_high, b_low.floor_div(2), place - 1)
-    quotient_is(a, 2, a_high * half + a_low.floor_div(2))
-    quotient_is(b, 2, b_high * half + b_low.floor_div(2))
-    lowest_bit(a, b)
-    lowest_bit(a_low, b_low)
   }
 }
 
@@ -64,7 +51,6 @@ pub proof fn nothing_in_common(low: Int, high: Int, place: Int) {
   claim and_of(high * Int(2).power(place), low) == 0
 
   high_and_low(high, 0, 0, low, place)
-  with_zero(high)
   with_zero(low)
   by_common_bits(low, 0)
 }
@@ -91,7 +77,6 @@ pub proof fn highest_run(a: Int, mask: Int, start: Int, end: Int) {
   if start > 0 { power_grows_with_exponent(2, end, start - 1) }
   power_of_sum(2, end - start, start)
   run = Int(2).power(end - start) - 1
-  quotient_is(mask, lowest, run)
   high_and_low(top.floor_div(lowest), top.floor_mod(lowest), run, mask.floor_mod(lowest), start)
   with_ones(top.floor_div(lowest), end - start)
 }

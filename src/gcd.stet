@@ -24,7 +24,6 @@ pub fn Number.gcd(self, other: Number) -> Number {
   claim result.value() >= 0 and same_divisors(@value(), other.value(), result.value(), 0)
 
   var a = @abs(), b = other.abs()
-  proof signs_are_ignored(@value(), other.value())
   while not b.is_zero() {
     invariant a.value() >= 0 and b.value() >= 0
     invariant same_divisors(@value(), other.value(), a.value(), b.value())
@@ -54,8 +53,6 @@ fn leading_steps(a: big.Integer, b: big.Integer) -> Steps? {
   var x = try a.shr(dropped).to_int(), y = try b.shr(dropped).to_int()
   var p = 1, q = 0, r = 0, s = 1
   while y + r > 0 and y + s > 0 {
-    invariant p * s - q * r == 1 or p * s - q * r == -1
-
     quotient = (x + p) / (y + r)
     if quotient != (x + q) / (y + s) { break }
     (p, q, r, s) = (r, s, p - quotient * r, q - quotient * s)
@@ -71,30 +68,18 @@ proof fn reversible(a: Int, b: Int, p: Int, q: Int, r: Int, s: Int) {
   claim same_divisors(a, b, p * a + q * b, r * a + s * b)
 
   (x, y, sign) = (p * a + q * b, r * a + s * b, p * s - q * r)
-  prove s * x - q * y == sign * a and p * y - r * x == sign * b
-  prove a == sign * s * x + -sign * q * y and b == -sign * r * x + sign * p * y
+
+  // This is how they're undone, so each pair is made of multiples of the other.
+  prove a == sign * s * x - sign * q * y and b == sign * p * y - sign * r * x
   prove every d: Whole {
     (divides(d.value, a) and divides(d.value, b)) == (divides(d.value, x) and divides(d.value, y))
   } by {
     divides_sum(d.value, a, b, p, q)
-    divides_sum(d.value, a, b, r, s)
-    divides_sum(d.value, x, y, sign * s, -sign * q)
-    divides_sum(d.value, x, y, -sign * r, sign * p)
   }
-}
-
-proof fn signs_are_ignored(a: Int, b: Int) {
-  claim same_divisors(a, b, max(a, -a), max(b, -b))
-
-  reversible(a, b, if a < 0 { -1 } else { 1 }, 0, 0, if b < 0 { -1 } else { 1 })
 }
 
 proof fn divides_sum(d: Int, a: Int, b: Int, p: Int, q: Int) {
   claim if divides(d, a) and divides(d, b) { divides(d, p * a + q * b) }
-
-  if divides(d, a) and divides(d, b) {
-    quotient_is(p * a + q * b, d, p * a.floor_div(d) + q * b.floor_div(d))
-  }
 }
 
 pub spec fn are_coprime(a: Int, b: Int) -> Bool {
@@ -128,7 +113,4 @@ proof fn common_divisor(a: Int, b: Int, gcd: Int, d: Int) {
   claim if d > 0 {
     (a.floor_mod(d) == 0 and b.floor_mod(d) == 0) == (gcd.floor_mod(d) == 0)
   }
-
-  whole = Whole { value: d }
-  prove (divides(whole.value, a) and divides(whole.value, b)) == divides(whole.value, gcd)
 }

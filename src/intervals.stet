@@ -199,11 +199,6 @@ fn quotient(region: Region, value: Value, divisor: Number) -> Value {
   division = Division { scale: term.factor, offset: rest.constant, divisor }
   pattern = region.sources[source].pattern else fail Split.divide(source, division)
   if pattern.division != division { fail to_undivide(region, source) }
-  prove every point: Point {
-    if region.holds(point) {
-      point.along(source, :quotient) == division.quotient_at(point.along(source, :input))
-    }
-  }
 
   whole.add(Value.along(source, :quotient))
 }

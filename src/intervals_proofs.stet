@@ -10,8 +10,6 @@ proof fn multiples_apart(value: Value, whole: Value, rest: Value, divisor: Int) 
 
   claim every point: Point {
     value.at(point).floor_div(divisor) == whole.at(point) + rest.at(point).floor_div(divisor)
-  } by {
-    quotient_is(value.at(point), divisor, whole.at(point) + rest.at(point).floor_div(divisor))
   }
 }
 
@@ -35,8 +33,6 @@ proof fn mirrored(value: Value, divisor: Int) {
   require divisor > 0
   claim every point: Point {
     value.at(point).floor_div(divisor) == -(divisor - 1 - value.at(point)).floor_div(divisor)
-  } by {
-    quotient_is(divisor - 1 - value.at(point), divisor, -value.at(point).floor_div(divisor))
   }
 }
 

@@ -156,7 +156,6 @@ proof fn powers_of_two_agree() {
   claim every n: Size {
     big.power(2, n) == Int(2).power(n) and 1 << n == Int(2).power(n)
   } by {
-    powers_agree(2, n)
     shift_is_power(n)
   }
 }

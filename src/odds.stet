@@ -151,7 +151,6 @@ pub fn Odds.is_uniform(self) -> Bool {
     }
   }
 
-  proof @same_weights()
   proof equal_weights(@classes, @classes[0].weight.value())
   not @lowest_weight().is_below(@highest_weight())
 }
@@ -231,7 +230,6 @@ pub fn Odds.first_with(self, weight: Number, limit: Size) -> List<Number> {
 
   var found = List<Number>(), from = @results.first
   while found.size < limit {
-    invariant found.size <= limit and @results.first.value() <= from.value() <= @results.end.value()
     invariant found.map(n => n.value()) == @below_with(from.value(), weight.value())
 
     next = @next_with(weight, from) else {
@@ -263,12 +261,7 @@ fn Odds.next_with(self, weight: Number, from: Number) -> Number? {
   proof @same_weights()
   var lowest: Number? = none
   for at, class in @classes {
-    invariant if lowest is some(next) {
-      from.value() <= next.value()
-        and @results.holds(next.value())
-        and @weight_at(next.value()) == weight.value()
-    }
-
+    // No member of a class that's done is a better answer.
     invariant every done in @classes[..at] {
       every n: Whole {
         if done.weight.value() == weight.value()

@@ -21,8 +21,6 @@ proof fn all_in_order(classes: [Class]) {
   if classes.size > 1 {
     last = classes.size - 1
     all_in_order(classes[..last])
-    prove every i in 0..last - 1 { classes[i].comes_before(classes[last - 1]) }
-    prove every i in 0..last { classes[i].comes_before(classes[last]) }
   }
 }
 
@@ -36,18 +34,7 @@ proof fn in_one_at_most(classes: [Class], n: Int) {
   if classes.size > 0 {
     last = classes.size - 1
     in_one_at_most(classes[..last], n)
-    if classes[last].members.holds(n) {
-      prove every class in classes[..last] { not class.members.holds(n) }
-    }
   }
-}
-
-proof fn none_past_the_end(set: Stripes, end: Int) {
-  require end >= set.span.end.value()
-  decreases end - set.span.end.value()
-  claim set.count_below(end) == set.count_below(set.span.end.value())
-
-  if end > set.span.end.value() { none_past_the_end(set, end - 1) }
 }
 
 // Adds up `f` of the classes that hold a number.
@@ -83,15 +70,7 @@ proof fn regrouped(classes: [Class], results: Span, f: fn(Class) -> Int) {
 
   end = results.end.value()
   regrouped_below(classes, results.first.value(), end, f)
-  prove every class in classes { class.members.count_below(end) == class.size.value() } by {
-    none_past_the_end(class.members, end)
-  }
-
-  sum_same(
-    classes,
-    class => class.members.count_below(end) * f(class),
-    class => class.size.value() * f(class),
-  )
+  prove every class in classes { class.members.count_below(end) == class.size.value() }
 }
 
 proof fn sum_of_ones(classes: [Class], n: Int) {
@@ -206,12 +185,6 @@ proof fn Odds.sum_by_weight(self, f: fn(Int) -> Int) {
   } by {
     of_one_weight(@classes, n, f)
   }
-
-  sum_same(
-    @results.numbers(),
-    n => f(@weight_at(n)),
-    n => sum_at(@classes, n, class => f(class.weight.value())),
-  )
 }
 
 spec fn Odds.below_with(self, end: Int, weight: Int) -> [Int] {

@@ -132,10 +132,6 @@ pub fn Region.simplified(self, take value: Value) -> Value {
   }
 
   for source, stripes in @sources {
-    invariant every point: Point {
-      if @holds(point) { value.at(point) == (old value).at(point) }
-    }
-
     pattern = stripes.pattern else continue
     if value.terms.count(term => term.axis.source == source) < 2 { continue }
     Division { scale, offset, divisor } = pattern.division

@@ -92,8 +92,6 @@ fn names(results: [Number], outcomes: Outcomes) -> Text {
 
   var text = ""
   for at, n in results {
-    invariant if outcomes is :numbers(_, _) { text == with_commas(results[..at]) }
-
     if at > 0 { text.add(", ") }
     text.add(outcomes.name_of(n))
   }

@@ -61,8 +61,10 @@ proof fn window_by_quotients(dividend: Int, divisor: Int, first: Int, end: Int) 
 
   (quotient, remainder) = (dividend.floor_div(divisor), dividend.floor_mod(divisor))
 
-  // Subtracting an end of the window lowers the quotient only if the remainder is below that end.
+  // Subtracting the window's start lowers the quotient only if the remainder is below that.
   quotient_is(dividend - first, divisor, quotient - Int(remainder < first))
+
+  // The same goes for its other end.
   quotient_is(dividend - end, divisor, quotient - Int(remainder < end))
 }
 

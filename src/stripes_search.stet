@@ -38,9 +38,6 @@ spec fn unwound(levels: [(Number, Number, Number)], laps: Int) -> Int {
 proof fn shorter_stride(k: Int, stride: Int, modulus: Int) {
   require modulus > 0
   claim (k * stride).floor_mod(modulus) == (k * stride.floor_mod(modulus)).floor_mod(modulus)
-
-  laps = (k * stride.floor_mod(modulus)).floor_div(modulus)
-  quotient_is(k * stride, modulus, k * stride.floor_div(modulus) + laps)
 }
 
 // If the first lap strides over the window, both its ends are just short of the same stride.
@@ -48,9 +45,6 @@ proof fn stridden_over(step: Int, modulus: Int, low: Int, high: Int) {
   require step > 0, low <= high, strides_to(low, 0, step, modulus) * step > high
   claim (-high).floor_mod(step) == strides_to(low, 0, step, modulus) * step - high
   claim (-low).floor_mod(step) == strides_to(low, 0, step, modulus) * step - low
-
-  quotient_is(-high, step, -strides_to(low, 0, step, modulus))
-  quotient_is(-low, step, -strides_to(low, 0, step, modulus))
 }
 
 proof fn first_landing_lands(stride: Int, modulus: Int, low: Int, high: Int) {
@@ -63,9 +57,7 @@ proof fn first_landing_lands(stride: Int, modulus: Int, low: Int, high: Int) {
   shorter_stride(k, stride, modulus)
   if step > 0 {
     past = strides_to(low, 0, step, modulus)
-    if past * step <= high {
-      quotient_is(k * step, modulus, 0)
-    } else {
+    if past * step > high {
       stridden_over(step, modulus, low, high)
       first_landing_lands(modulus, step, past * step - high, past * step - low)
       laps = first_landing(modulus, step, past * step - high, past * step - low)
@@ -84,7 +76,6 @@ proof fn none_lands_sooner(k: Int, stride: Int, modulus: Int, low: Int, high: In
 
   step = stride.floor_mod(modulus)
   shorter_stride(k, stride, modulus)
-  prove step > 0
   (laps, past) = ((k * step).floor_div(modulus), strides_to(low, 0, step, modulus))
   prove laps >= 0 and laps * modulus + low <= k * step <= laps * modulus + high
   if past * step > high {

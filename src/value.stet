@@ -63,17 +63,8 @@ pub fn Value.add(self, other: Value) -> Value {
     }
   }
 
-  proof zeros_add_nothing(terms)
   terms.retain(term => not term.factor.is_zero())
   Value { constant: @constant.add(other.constant), terms }
-}
-
-proof fn zeros_add_nothing(terms: [Term]) {
-  claim every point: Point {
-    sum_at(terms.filter(term => not term.factor.is_zero()), point) == sum_at(terms, point)
-  }
-
-  if terms.size > 0 { zeros_add_nothing(terms[..terms.size - 1]) }
 }
 
 fn Axis.key(self) -> (Int, Int) { (@source, Int(@part)) }
