@@ -53,6 +53,7 @@ fn run(options: Options) -> Exit {
 
   // Nothing is printed until a count has been finished.
   claim before io.with_stdout(_) { counter.count returned _ }
+  claim never uses Stdout except [io.with_stdout]
 
   program = compiler.compile(read_recipe(options.recipe))
   count = if options.method is some(method) {

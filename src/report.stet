@@ -48,10 +48,12 @@ pub fn summary(count: Count, outcomes: Outcomes) -> Text {
 
 // Returns two lines, on the results that have this weight and on their chance.
 fn extreme(weight: Number, odds: Odds, outcomes: Outcomes) -> Text {
-  claim result.starts_with(
-    ties(weight, odds, outcomes) + "\n               weight " + signed_decimal(weight.value())
-  )
-  claim result.ends_with(", chance " + Fraction(weight, odds.total).describe())
+  claim result
+    == ties(weight, odds, outcomes)
+      + "\n               weight "
+      + signed_decimal(weight.value())
+      + (if odds.results_with(weight.value()).size == 1 { ", chance " } else { " each, chance " })
+      + Fraction { numerator: weight, denominator: odds.total }.describe()
 
   each_of = if odds.count_with(weight) == one { "" } else { " each" }
   chance = Fraction(weight, odds.total).describe()
