@@ -69,13 +69,37 @@ A recipe that draws up to 16 bits is enumerated. Wider ones are counted by inter
 Anything else is split into cases, such as `x * x`, `x xor x >> 7`, or a second division of a wrapped product, as in `u64(x * k) % n`. The default budget covers a short recipe of that kind with about 24 bits, about a million separate results, or a shuffle of 9 items.
 
 ## What's proved, and what isn't
-Proved:
-- Given the weights that were counted, the verdict is uniform exactly when they're all equal, and each result then has exactly its share of the total. The highest and lowest weights, and the distance before it's reduced, are right for those weights.
+A recipe is compiled, its inputs are split into sets on which each operation has one formula, the sets are added up into weights, and the weights are reported. The formulas and the report are proved. The steps around them are tested, so a verdict isn't proved from end to end. No proof says that a recipe will be counted and not refused, or that nothing panics.
+
+### Proved
+Of the report, given the weights that were counted:
+- It says `uniform` exactly when every declared result has the same weight, including those that never come out. Each result then has exactly its share of the total.
+- The rows for most and least likely have the highest and the lowest weight. They name the lowest six results that have it, and say how many more do, unless all tie. That's proved down to the digits for numbers. Turning a shuffle's result into its order is only tested.
+- The distance is half the sum of the differences between each result's chance and its fair share.
+- Each printed fraction equals the number that was worked out, and is in lowest terms. The decimal after it is only tested.
+- `--each` makes one line for each declared result, in order, with that result's weight.
+- Nothing is reported until a count has finished, and the exit is chosen by the same verdict. Writing the text out, and the numbers of the exit codes, are only tested.
+
+Of the counting:
+- When an operation goes through on a set of inputs, however wide, no input of the set makes it go wrong, and its formula gives the right number at every one. That covers all the arithmetic, comparisons, shifts and masks, in both methods. It leaves out `&`, `|` and `xor` of two plain numbers when one doesn't fit in a signed 64 bits, which are only tested.
 - Given how many inputs one attempt rejects, the factors for a whole capped or uncapped loop are right. They lose no input, and a fallback that can be reached never gets a factor of 0.
-- The closed form that sizes a periodic set of wide inputs or results equals a count of its members, one by one.
+- The closed forms that size and search a periodic set of wide inputs or results agree with trying its numbers one by one.
 - Adding, subtracting, multiplying, dividing and comparing big numbers is exact.
+- A mistake that the first method finds isn't overruled by the second.
 - The program uses no random numbers, and the counting can't read the clock.
 
-Checked on every run, before anything is printed: the sets of results add up to the declared number of results, and their weights add up to the total.
+### Checked on every run
+Before anything is printed, the program checks that the sets of results are in order and apart, hold only declared results and are large enough to hold them all, and that their weights add up to the total. It's proved that every declared result is then in exactly one set. A failed check stops the program, with no verdict.
 
-Only tested: getting from a recipe's text to its weights, including the interval rules and the use of the loop factors, as well as the expected bits, the refusals and the printing. Both methods are compared with a separate model that runs generated recipes on every string of bits, and wide recipes are compared with answers that were worked out in other ways.
+### Only tested
+- Parsing and compiling, including `and`, `or`, and the check that attempts are independent.
+- Giving each operation its operands, splitting and merging sets of inputs, counting the inputs behind each result of a formula, adding those up, and the use of the loop factors.
+- The expected bits.
+- That every fault, and running out of steps, ends in a refusal.
+
+| The tests in src/ | Compare the program with |
+|-|-|
+| model.tests | running a generated one-loop recipe on every string of up to 10 bits. |
+| notation.tests | an interpreter, on generated recipes with branches, `for`, casts, draws in conditions, shuffles, and nested and successive loops. Some have draws of 32 to 256 bits that are reduced at once to a small number. Some carry values between attempts, and have to be refused or counted rightly. |
+| techniques.tests | a formula for each of seven common helpers, on draws of 32 to 256 bits and bounds of up to that size, with right and wrong thresholds, capped or not. It checks the expected bits, and the chances of all results up to 30 or else of chosen ones. |
+| wide.tests | answers that were worked out in other ways. |
