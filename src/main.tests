@@ -127,3 +127,11 @@ test "a reader that goes away ends the tool with 141" with scenarios {
     expect process.wait_for_exit(1m) == 141
   })
 }
+
+test "a statement after a comment and a lone CR isn't left out of the count" with scenarios {
+  source = "results 0 to 1; x = bits(1)  # Fair so far.\rx = 0\nreturn x\n"
+  stderr = "bias: line 1: this comment has the line break U+000D, but only LF ends a line\n"
+  with_tool(() => {
+    expect run_command("-", input: source) == CommandResult { exit_code: 2, stderr }
+  })
+}
