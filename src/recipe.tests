@@ -37,3 +37,32 @@ test "a capped loop has to have a fallback" {
   expect complaint("results 0 to 1\ntry 3 times \{ reject }\n")
     == "line 2: expected `fallback`, for when every try is rejected, but found the end of the line"
 }
+
+fn kinds(block: Block) -> List<Kind> { block.map(statement => statement.kind) }
+
+// These are all that Unicode counts as ending a line.
+const line_breaks: List<Text> = [
+  "\n",
+  "\r\n",
+  "\r",
+  "\u{b}",
+  "\u{c}",
+  "\u{85}",
+  "\u{2028}",
+  "\u{2029}",
+]
+
+test "whatever may show as a line of its own is read as one, or the recipe is refused" {
+  comment = each("", "#", " # note", " # é # ")
+  (first, second) = (each(line_breaks), each(line_breaks))
+  read = parse("shuffle 2\nx = 0{comment}{first}y = 1{comment}{second}swap x, y") catch _ {
+    expect not first.ends_with("\n") or not second.ends_with("\n")
+    return
+  }
+
+  expect kinds(read.body) == kinds(parse("shuffle 2; x = 0; y = 1; swap x, y").body)
+}
+
+test "a comment can hold other text, and end with a spare CR" {
+  expect complaint("shuffle 2 # ^ é\t…\r\r\nswap 0, 1 # last\r") == "none"
+}
