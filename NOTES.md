@@ -18,6 +18,7 @@
 - A fault that no input reaches isn't reported, but a variable has to be set on every path that reads it, even one that no input takes.
 - If a recipe has several faults, which one is reported can depend on the method. One that's also too large may be refused before its fault is found.
 - `else` and `fallback` go on the line of the brace before them.
+- A line ends at LF or CR LF. Any other line break inside a comment is refused, since an editor may show what follows it as a statement.
 - `^`, a number with a leading zero, and a chain such as `a < b < c` are refused, since languages read them differently.
 - `and` and `or` give 1 or 0, and skip their right side, with any bits that it draws, if the left side decides.
 - A `for` whose range is empty runs no times.

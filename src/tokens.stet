@@ -42,7 +42,9 @@ pub fn Tokens.new(source: Str) -> Tokens {
   var all = List<Token>(), line = 0
   for text in source.trim_prefix("\u{feff}").lines() {
     line += 1
-    var input = scan.new(text.cut('#').0)
+    (code, comment) = text.cut('#')
+    check_comment(comment else "") catch e { fail e.at(line) }
+    var input = scan.new(code)
     input.skip_while(blanks)
     while not input.is_at_end() {
       all.push(Token { text: read_token(edit input) catch e { fail e.at(line) }, line })
@@ -56,6 +58,18 @@ pub fn Tokens.new(source: Str) -> Tokens {
   Tokens { all }
 }
 
+// Some editors start a new line at these characters, and would show the rest of the comment as a
+// statement.
+fn check_comment(comment: Str) {
+  for c in comment.trim_end().chars {
+    if c is '\u{b}' | '\u{c}' | '\r' | '\u{85}' | '\u{2028}' | '\u{2029}' {
+      fail mistake("this comment has the line break {code_point(c)}, but only LF ends a line")
+    }
+  }
+}
+
+fn code_point(c: Char) -> Text { "U+{Int(c).hex(4).upper_ascii()}" }
+
 fn read_token(edit input: scan.Scanner) -> Text {
   word = input.eat_while(word_bytes)
   if not word.is_empty() { return word }
@@ -67,7 +81,7 @@ fn read_token(edit input: scan.Scanner) -> Text {
   fail mistake(match stray {
     '^' => "`^` is ambiguous: write `**` for a power, or `xor`"
     '!'..='~' => "unexpected `{stray}`"
-    else => "unexpected character U+{Int(stray).hex(4).upper_ascii()}"
+    else => "unexpected character {code_point(stray)}"
   })
 }
 
