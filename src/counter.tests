@@ -209,3 +209,8 @@ test "a small recipe is enumerated, unless only intervals can count it" {
   wide = compiler.compile("results 0 to 5; return bits(17) % 6")
   expect count_either_way(wide, Budget()).method == :intervals
 }
+
+test "a branch that `and` rules out for one pass of a `for` doesn't matter" (method: Method) {
+  passes = "for i from 0 to 2 \{ if i > 0 and i < 3 \{ n = n + bits(i - 1) } }"
+  expect method.weights("results 0 to 1; n = 0; {passes}; return n") == "1 1 of 2"
+}
