@@ -171,3 +171,18 @@ test "a loop that's too long to unroll is refused" {
   expect complaint("shuffle 2; for i from 0 to 2 ** 64 \{ swap 0, 1 }")
     == "line 1: too large to count: the recipe has more than 20000 operations"
 }
+
+// Returns the instructions, or the complaint.
+fn translation(source: Str) -> Text {
+  compiled = compile(source) catch e { return "{e}" }
+  "{compiled.code}"
+}
+
+test "a constant condition is the same whether it's written in place or named by `const`" {
+  operator = each(Operator.all.map(known => copy known.symbol) + ["and", "or"])
+  condition = each("_", "not _", "(_) and 1", "0 or (_)", "0 and (_) / 0", "u8(_) or 1 or 1 / 0")
+    .replace("_", "{each(0, 2)} {operator} {each(1, 2)}")
+  branches = "\{ return bits(1) } else \{ return bits(-1) }"
+  expect translation("results 0 to 1; if {condition} {branches}")
+    == translation("results 0 to 1; const named = {condition}; if named {branches}")
+}
