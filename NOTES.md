@@ -15,7 +15,7 @@
 6. A recipe that can go wrong, even on one input, gets no verdict.
 
 ## Other rules
-- A fault that no input reaches isn't reported, but a variable has to be set on every path that reads it, even one that no input takes.
+- A fault that no input reaches isn't reported. But a variable has to be set on every path that reads it, and a `const`, a width or a cap has to be sound, even where no input goes. Only what a constant condition skips is let off.
 - If a recipe has several faults, which one is reported can depend on the method. One that's also too large may be refused before its fault is found.
 - `else` and `fallback` go on the line of the brace before them.
 - A line ends at LF or CR LF. Any other line break inside a comment is refused, since an editor may show what follows it as a statement.

@@ -306,13 +306,19 @@ fn Compiler.short_circuit(
   right: Expression,
   depth: Size,
 ) -> Operand {
+  if_skipped = Operand.constant(operators.truth(goes_on is :equal))
+  test = @computed(goes_on, @operand(left, depth), :constant(zero), depth)
+  if test is :constant(known) {
+    if known.is_zero() { return if_skipped }
+    return @computed(:unequal, @operand(right, depth), :constant(zero), depth)
+  }
+
   target = @slot("#{depth}")
-  @emit(:compute(target, goes_on, @operand(left, depth), :constant(zero)))
-  to_skipped = @emit(:jump_if_zero(:slot(target), 0))
+  to_skipped = @emit(:jump_if_zero(test, 0))
   @emit(:compute(target, :unequal, @operand(right, depth), :constant(zero)))
   to_end = @emit(:jump(0))
   @land(to_skipped)
-  @emit(:set(target, :constant(operators.truth(goes_on is :equal))))
+  @emit(:set(target, if_skipped))
   @land(to_end)
   :slot(target)
 }
