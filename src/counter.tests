@@ -214,3 +214,8 @@ test "a branch that `and` rules out for one pass of a `for` doesn't matter" (met
   passes = "for i from 0 to 2 \{ if i > 0 and i < 3 \{ n = n + bits(i - 1) } }"
   expect method.weights("results 0 to 1; n = 0; {passes}; return n") == "1 1 of 2"
 }
+
+test "a capped loop whose tries draw well under 262,000 bits is counted" (method: Method) {
+  source = "results 0 to 1; try 140_000 times \{ x = bits(1); reject if x } fallback \{}; return x"
+  expect method.counted(source).odds.lowest_weight() == one
+}
