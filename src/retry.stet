@@ -27,7 +27,8 @@ pub fn scales(inputs: Number, rejected: Number, tries: Size?) -> Scales {
       and result.total.value() == inputs.value().power(cap)
   }
 
-  claim if tries is some(cap) { fails == (inputs.bit_length() * cap > max_total_bits) }
+  // A capped loop is refused only if a try needs more than its share of the bits in NOTES.md.
+  claim if tries is some(cap) { fails == (inputs.value() > Int(2).power(262_144 / cap)) }
   claim if tries is none { fails == (rejected.value() == inputs.value()) }
   claim if succeeds and tries is none {
     result.accepted.value() == 1 and result.fallback.value() == 0
