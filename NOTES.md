@@ -24,6 +24,6 @@
 - A `for` whose range is empty runs no times.
 - Up to six of the results that tie for most or least likely are named, the lowest first. A shuffle's orders are in dictionary order.
 - Fractions are printed in full and in lowest terms, however long they are. Weights aren't reduced. A decimal has six significant digits, and begins with "about" if it was rounded.
-- Whatever `--max-steps` says, a recipe is too large if it has more than a megabyte of text, 256 items, 1,000 variables, or 20,000 operations or 200,000 parts once its `for` loops are unrolled. So is one with a constant or a draw of more than 16,384 bits, a shift or an exponent above 16,384, or with a capped loop whose tries draw more than about 262,000 bits in all. One that works out a longer number from its draws may be counted by intervals, or refused.
+- Whatever `--max-steps` says, a recipe is too large if it has more than a megabyte of text, 256 items, 1,000 variables, or 20,000 operations or 200,000 parts once its `for` loops are unrolled. So is one with a constant or a draw of more than 16,384 bits, a shift or an exponent above 16,384, or with a capped loop that has more than 2^32 tries, or whose tries draw more than 262,144 bits in all before their last `reject`. One that works out a longer number from its draws may be counted by intervals, or refused.
 - Nesting of more than about 100 levels, or an expression of more than about 500 operators in a row, is a mistake.
 - A reader that closes the output ends the program quietly, with 141.

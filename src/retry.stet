@@ -52,10 +52,13 @@ pub fn scales(inputs: Number, rejected: Number, tries: Size?) -> Scales {
     return Scales { accepted: one, fallback: zero, total: passing }
   }
 
-  if inputs.bit_length() > max_total_bits / cap {
+  (width, widest) = (inputs.previous().bit_length(), max_total_bits / cap)
+  if width > widest {
+    proof power_grows_with_exponent(2, widest, width - 1)
     fail too_large("the odds of {cap} tries need numbers of more than {max_total_bits} bits")
   }
 
+  proof power_grows_with_exponent(2, width, widest)
   proof geometric_series(inputs.value(), rejected.value(), cap)
   total = inputs.pow(cap)
   fallback = rejected.pow(cap - 1)

@@ -17,3 +17,6 @@ test "an uncapped loop shares everything among the accepted inputs" {
 }
 
 expect scales(Number(8), Number(2), 1 << 40) fails Refusal { cause: :too_large, .. }
+
+// A loop that draws nothing can have any cap.
+expect scales(one, one, 1 << 32) == scales_of(1 << 32, 1, 1)
