@@ -35,3 +35,8 @@ check 3 'results 0 to 1; return bits(64) < bits(64)' 'too large to count'
 
 # The longest expression that a recipe has room for mustn't overflow the stack.
 check 2 "results 0 to 1; return 0$(yes +0 | head -n 500000 | tr -d '\n')" 'nested too deeply'
+
+# Two unlike periods make 92,407 sets of results, and a line of the listing mustn't try them all.
+lines=$(echo 'results 0 to 2 ** 27; if bits(1) { return bits(18) * 301 }; return bits(18) * 307' |
+  (ulimit -t 10; "$PROGRAM" - --each) | head -n 500000 | wc -l)
+[ "$lines" -eq 500000 ] || { echo "only $lines lines were listed in 10 seconds"; exit 1; }
