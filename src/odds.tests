@@ -32,3 +32,28 @@ test "classes that don't divide up the results get no verdict, though their size
   expect stops_the_program([even, striped(1, 2, span(1, 2))])
   expect stops_the_program([even, solid(2, 4)])
 }
+
+test "looking up a weight is quick, however the results are divided into classes" {
+  count = 1 << 16
+  period = each(1, 256, count)
+  division = Division { scale: Number(each(1, 77)), offset: Number(5), divisor: Number(period) }
+
+  // Each span has a class for each remainder, and each result weighs as much as its own number.
+  var classes = List<Class>()
+  for first in 0..count by period {
+    for remainder in 0..period {
+      pattern = Pattern { division, window: span(remainder, remainder + 1) }
+      members = Stripes { span: span(first, first + period), pattern }
+      classes.push(Class(members, members.first() else panic("the scale is odd")))
+    }
+  }
+
+  odds = Odds(span(0, count), classes, Number(count * (count - 1) / 2))
+  expect tasks.isolated(limits: tasks.Limits { cpu: :total(3s) }, () => {
+    for n in 0..count {
+      if odds.weight_of(Number(n)) != Number(n) { return false }
+    }
+
+    true
+  })
+}
