@@ -44,6 +44,13 @@ fn Class.is_before(self, other: Class) -> Bool {
     and not high.window.first.is_below(low.window.end)
 }
 
+// Returns whether the class comes before the one that holds `n`, in that same order.
+fn Class.is_before_class_of(self, n: Number) -> Bool {
+  if not @members.span.has(n) { return @members.span.first.is_below(n) }
+  pattern = @members.pattern else return false
+  not pattern.division.remainder(n).is_below(pattern.window.end)
+}
+
 spec fn classes_with(classes: [Class], n: Int) -> Int {
   classes.count(class => class.members.holds(n))
 }
@@ -288,9 +295,8 @@ pub fn Odds.weight_of(self, n: Number) -> Number {
   require @results.has(n)
   claim result.value() == @weight_at(n.value())
 
-  start = @classes.partition_point(class => not n.is_below(class.members.span.end))
-  class = @classes[start..].first_where(class => class.members.has(n))
-    else panic("every result is in a class")
+  class = @classes[@classes.partition_point(class => class.is_before_class_of(n))]
+  if not class.members.has(n) { panic("every result is in a class") }
   proof @weighs_as_its_class(class, n.value())
   class.weight
 }
