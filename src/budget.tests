@@ -27,3 +27,40 @@ test "thirty variables don't multiply the memory that a count takes" (method: Me
   source = "results 0 to 2 ** 40; {settings(30, "1")}; x = bits(20); y = x * x; return y + bits(1)"
   expect stays_within(memory_limit, source, method)
 }
+
+// A line that starts a recipe and makes each of its states large, and one that ends it with `y`.
+fn large_state() -> (Text, Text) {
+  numbers = "results -2 ** 9000 to 2 ** 9000"
+  sum = List.filled_by(20, n => "v{n}").join(" + ")
+  each(
+    (numbers, "return y"),
+    ("{numbers}; {settings(900, "1")}", "return y"),
+    ("{numbers}; {settings(20, "bits(64)")}", "return y + 0 * ({sum})"),
+    ("{numbers}; {settings(20, "bits(64) % 1000")}", "return y + 0 * ({sum})"),
+    ("{numbers}; b = bits(64); {settings(20, "b")}", "return y + 0 * ({sum})"),
+    ("{numbers}; try 30 times \{ reject if bits(64) < 5 } fallback \{}", "return y"),
+    ("shuffle 256", "swap y & 255, y >> 8 & 255"),
+  )
+}
+
+test "a count stays within its memory, whatever it holds and wherever it keeps it" {
+  set_time_limit(120s)
+  (start, end) = large_state()
+  many = each("y = x * x", "y = x * x + 3 ** 50", "y = x * x + 3 ** 1000")
+  keeping = each(
+    "",
+    "y = y + bits(1)",
+    "try forever \{ z = bits(1); reject if z > y }",
+    "y = bits(64) * (y + 2)",
+  )
+
+  expect stays_within(memory_limit, "{start}; x = bits(20); {many}; {keeping}; {end}", :intervals)
+}
+
+test "a loop stays within its memory, however many ways it's entered and left" (method: Method) {
+  slots = settings(each(1, 30, 900), "1")
+  (before, inside) = each((20, 1), (10, 6), (1, 20))
+  attempt = "z = bits({inside}); z = z * z; reject if z == y + 2"
+  source = "x = bits({before}); y = x * x; try forever \{ {attempt} }; return (y + z) % 2"
+  expect stays_within(memory_limit, "results 0 to 1; {slots}; {source}", method)
+}
