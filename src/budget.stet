@@ -7,7 +7,7 @@ import ./refusal { too_large }
 
 pub const default_steps = 500_000_000
 
-// What it costs to keep a small value in a table.
+// What it costs to keep a small value in a table. A step pays for about two bytes.
 pub const keeping_steps = 120
 
 pub type Budget { limit: Size, left: Size }
@@ -22,12 +22,14 @@ pub fn Budget.spend(edit self, steps: Size) {
   @left -= steps
 }
 
-// Adds to a key's chance in a table, and pays for that.
+// Adds to a key's chance in a table, and pays for that. A new key also costs `key_steps`, for any
+// memory that it owns.
 pub fn Budget.accumulate<K: Key + Copy>(
   edit self,
   edit chances: Map<K, Fraction>,
   key: K,
   chance: Fraction,
+  key_steps: Size = 0,
 ) {
   from key
 
@@ -35,7 +37,7 @@ pub fn Budget.accumulate<K: Key + Copy>(
   if edit chances.get(key) is some(known) {
     known = known.add(chance)
   } else {
-    @spend(keeping_steps)
+    @spend(keeping_steps + key_steps)
     chances[key] = chance
   }
 }

@@ -327,6 +327,7 @@ fn Counter.wait(edit self, edit path: Path, edit run: Run) -> Size? {
     }
   }
 
-  @budget.accumulate(edit run.waiting.get_or_insert(path.at, Map()), path.state, path.chance)
+  edit waiting = run.waiting.get_or_insert(path.at, Map())
+  @budget.accumulate(edit waiting, path.state, path.chance, path.state.keeping_steps())
   none
 }

@@ -206,3 +206,9 @@ pub fn Region.steps(self) -> Size {
   @values.sum(held => if held is some(value) { 1 + value.steps() } else { 1 })
     + @sources.sum(source => source.steps())
 }
+
+// Returns what it costs to keep the region in memory. Even an empty slot takes 40 bytes.
+pub fn Region.keeping_steps(self) -> Size {
+  @values.sum(held => if held is some(value) { 20 + 4 * value.steps() } else { 20 })
+    + 60 * @sources.size
+}

@@ -44,3 +44,5 @@ pub fn State.only(self, slots: [Slot]) -> State {
 
 // Returns what it costs to copy or compare the state.
 pub fn State.steps(self) -> Size { @region.steps() + @items.size / 4 }
+
+pub fn State.keeping_steps(self) -> Size { @region.keeping_steps() + @items.size / 2 }
