@@ -64,3 +64,17 @@ test "a loop stays within its memory, however many ways it's entered and left" (
   source = "x = bits({before}); y = x * x; try forever \{ {attempt} }; return (y + z) % 2"
   expect stays_within(memory_limit, "results 0 to 1; {slots}; {source}", method)
 }
+
+// A test measures work and not time. By its measure, trying plain cases one by one takes 0.5 s.
+const time_limit = tasks.Limits { cpu: :total(2s) }
+
+test "a long shuffle, a mask with many runs and a rare fallback don't hold up a count" {
+  rare = "if bits(1) \{ try 1000 times \{ reject if bits(64) < 5 } fallback \{}; return 0 }"
+  source = each(
+    "shuffle 256; swap 0, 255; x = bits(20); swap 0, x * x & 1",
+    "results 0 to 1; b = bits(1); x = bits(20); return b + (x * x << 1) & 2 ** 1000 / 3 & 1",
+    "results 0 to 1; {rare}; x = bits(20); return x * x & 1",
+  )
+
+  expect stays_within(time_limit, source, :intervals)
+}
