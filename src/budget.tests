@@ -4,7 +4,7 @@ import tasks
 import ./compiler
 import ./counter { Method }
 
-const steps = 5_000_000
+const steps = 2_000_000
 
 fn settings(count: Size, value: Str) -> Text {
   List.filled_by(count, n => "v{n} = {value}").join("; ")
@@ -65,8 +65,8 @@ test "a loop stays within its memory, however many ways it's entered and left" (
   expect stays_within(memory_limit, "results 0 to 1; {slots}; {source}", method)
 }
 
-// A test measures work and not time. By its measure, trying plain cases one by one takes 0.5 s.
-const time_limit = tasks.Limits { cpu: :total(2s) }
+// A test measures work and not time. By its measure, trying plain cases one by one takes 200 ms.
+const time_limit = tasks.Limits { cpu: :total(800ms) }
 
 test "a long shuffle, a mask with many runs and a rare fallback don't hold up a count" {
   rare = "if bits(1) \{ try 1000 times \{ reject if bits(64) < 5 } fallback \{}; return 0 }"
@@ -77,4 +77,31 @@ test "a long shuffle, a mask with many runs and a rare fallback don't hold up a 
   )
 
   expect stays_within(time_limit, source, :intervals)
+}
+
+test "a count stays within its time, whatever the operator and its constant" {
+  set_time_limit(120s)
+  constant = each("(0x5555_5555 << 16)", "(2 ** 2000 / 3 << 16)")
+  operation = each(
+    "y {each("+", "*", "/", "%", "<", "&", "|", "xor")} {constant}",
+    "{constant} xor y",
+    "y & ~{constant}",
+  )
+
+  cases = "b = bits(1); x = bits(20); y = (x * x << 1) + b"
+  expect stays_within(time_limit, "results 0 to 0; {cases}; y = {operation}; return 0", :intervals)
+}
+
+test "a count stays within its time, whatever each case holds and is added to" {
+  set_time_limit(120s)
+  (start, end) = large_state()
+  rare = "try 1000 times \{ reject if bits(64) < 5 } fallback \{}; y = 0"
+  cases = "x = bits(20); y = x * x & 1"
+  branches = each(
+    cases,
+    "if bits(1) \{ {rare} } else \{ {cases} }",
+    "if bits(1) \{ {rare} } else \{ {cases} }; y = y + bits(1)",
+  )
+
+  expect stays_within(time_limit, "{start}; {branches}; {end}", :intervals)
 }
