@@ -33,11 +33,11 @@ pub fn Budget.accumulate<K: Key + Copy>(
 ) {
   from key
 
-  @spend(arithmetic_steps(chance.denominator))
   if edit chances.get(key) is some(known) {
+    @spend(steps_between(known.denominator, chance.denominator))
     known = known.add(chance)
   } else {
-    @spend(keeping_steps + key_steps)
+    @spend(keeping_steps + key_steps + arithmetic_steps(chance.denominator))
     chances[key] = chance
   }
 }
@@ -50,7 +50,10 @@ pub fn Budget.foresee(self, cases: Number) {
 }
 
 // Returns what arithmetic on a number costs, beyond the step that it's a part of.
-pub fn arithmetic_steps(n: Number) -> Size {
-  words = n.bit_length() / 64
-  words + words * words / 32
+pub fn arithmetic_steps(n: Number) -> Size { steps_between(n, n) }
+
+// Returns that cost for two numbers, which may differ greatly in length.
+fn steps_between(a: Number, b: Number) -> Size {
+  (a_words, b_words) = (a.bit_length() / 64, b.bit_length() / 64)
+  max(a_words, b_words) + a_words * b_words / 32
 }

@@ -253,7 +253,7 @@ fn Counter.step(edit self, edit path: Path, edit run: Run) -> Size? {
     :set(target, operand) => state.region.set(target, state.get(operand))
     :compute(target, operator, left, right) => {
       (first, second) = (state.get(left), state.get(right))
-      @budget.spend(first.steps() + second.steps())
+      @budget.spend(intervals.steps(operator, first, second))
       value = intervals.apply(state.region, operator, first, second)
       @budget.spend(value.steps())
       state.region.set(target, value)
@@ -305,6 +305,7 @@ fn Counter.record(edit self, path: Path, slot: Slot?) {
   result = if slot is some(s) {
     path.state.get(:slot(s))
   } else {
+    @budget.spend(outcomes.ranking_steps(path.state.items.size))
     Value(outcomes.rank_of(path.state.items))
   }
 

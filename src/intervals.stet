@@ -60,6 +60,19 @@ pub fn apply(region: Region, operator: Operator, left: Value, right: Value) -> V
   answer
 }
 
+// Returns what `apply` costs, apart from the size of its answer.
+pub fn steps(operator: Operator, left: Value, right: Value) -> Size {
+  operands = left.steps() + right.steps()
+  is_masking =
+    operator is :bit_and | :bit_or | :bit_xor and left.terms.is_empty() != right.terms.is_empty()
+  if not is_masking { return operands }
+  mask = if left.terms.is_empty() { left.constant } else { right.constant }
+
+  // `masked_runs` divides twice for each run, which is slower if the mask doesn't fit in an Int.
+  run_steps = if mask.to_int() is none { 100 } else { 20 }
+  operands + max(mask.run_count() - 1, 0) * (run_steps + operands)
+}
+
 // Returns the one number that a value is.
 pub fn constant(region: Region, value: Value) -> Number {
   claim if succeeds {

@@ -205,3 +205,12 @@ pub fn Number.bit_and(self, other: Number) -> Number {
 
   narrowed(@widened().bit_and(other.widened()))
 }
+
+// Returns how many runs of ones the number's bits have, or runs of zeros if it's negative.
+pub fn Number.run_count(self) -> Int {
+  bits = if @is_negative() { @neg().previous() } else { self }
+  match bits.sub(bits.bit_and(bits.add(bits))) {
+    :small(starts) => starts.count_ones()
+    :large(starts) => starts.magnitude.count_ones()
+  }
+}

@@ -52,3 +52,9 @@ test "neighbors in Fibonacci's sequence, which take the most steps, have no comm
     expect low.gcd(high) == one and high.mul(common).gcd(low.mul(common)) == common
   }
 }
+
+test "counts the runs of a mask" {
+  expect [0, 1, 0xff00, 0b1011_0101, -1, -0b1011].map(n => Number(n).run_count())
+    == [0, 1, 1, 4, 0, 2]
+  expect power_of_two(200).div(Number(3)).run_count() == 100
+}

@@ -53,6 +53,9 @@ pub fn rank_of(order: [u8]) -> Number {
   rank
 }
 
+// Returns what `rank_of` costs, since it compares each item with the later ones.
+pub fn ranking_steps(item_count: Size) -> Size { item_count * item_count / 16 }
+
 fn order_at(rank: Number, item_count: Size) -> List<u8> {
   var unused = List.filled_by(item_count, item => u8(item)), order = List<u8>()
   var rest = rank, orders = factorial(item_count)
