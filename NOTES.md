@@ -5,6 +5,7 @@
 - The spec doesn't say which results a recipe is meant to have. Each recipe has to declare them, since a result that never comes out would otherwise go unnoticed.
 - The spec doesn't say which distance it means. It's taken to be the total variation distance.
 - The spec doesn't say how large is too large. The limit is on counting steps, and never on time, so a recipe gets the same answer on every machine.
+- The spec doesn't say which wide recipes have to be supported. Three plausible kinds are refused as too large: a sum or a comparison of two wide draws, a second division of a wide product, and a pair of large bounded numbers joined into one, as in `bits(32) % 10 ** 6 * 10 ** 6 + bits(32) % 10 ** 6`. Each would need a closed form of its own.
 
 ## Rules that must always hold
 1. A recipe is called uniform only when every declared result has exactly the same weight, including those that never come out.

@@ -22,7 +22,7 @@ A result's weight is the number of inputs behind it, out of the total. An uncapp
 |-|-|
 | `--each` | Also lists every result with its weight. |
 | `--method enumeration`, `--method intervals` | Counts in just that way, as a cross-check. |
-| `--max-steps N` | Sets how much work a count may take. The default is 500000000, which is about ten seconds and a gigabyte at most. |
+| `--max-steps N` | Sets how much work a count may take. The default is 500000000. A method that uses them all takes about ten seconds and up to a gigabyte, and the worst that are known take 25 seconds or 1.3 GB. |
 
 It exits with 0 for uniform, 1 for biased, 2 for a mistake in the recipe or the command line, 3 if the recipe is too large, and 4 if the output was lost.
 
@@ -66,7 +66,7 @@ In an expression, `bits(K)` draws K fresh bits, as a number below `2 ** K`. Numb
 ## What it can count
 A recipe that draws up to 16 bits is enumerated. Wider ones are counted by interval arithmetic, which handles sums, comparisons, joining draws into a wider one, and multiplying, dividing, shifting, masking or taking a remainder by a constant. So `bits(64) * n >> 64` takes no time, even if n has 19 digits. If the first method is refused, the other is tried, with the same number of steps again.
 
-Anything else is split into cases, such as `x * x`, `x xor x >> 7`, or a second division of a wrapped product, as in `u64(x * k) % n`. The default budget covers a short recipe of that kind with about 24 bits, about a million separate results, or a shuffle of 9 items.
+Anything else is split into cases, such as `x * x`, `x xor x >> 7`, or a second division of a product, as in `u64(x * k) % n` or `(x * k >> 64) / n`. So is a sum or a comparison of two wide draws, as in `u32(bits(32) + bits(32))` or `bits(64) < bits(64)`, and a mask with gaps, as in `x & 0x5555_5555`. The default budget covers a short recipe of that kind with about 24 bits, about a million separate results, or a shuffle of 9 items.
 
 ## What's proved, and what isn't
 A recipe is compiled, its inputs are split into sets on which each operation has one formula, the sets are added up into weights, and the weights are reported. The formulas and the report are proved. The steps around them are tested, so a verdict isn't proved from end to end. No proof says that a recipe will be counted and not refused, or that nothing panics.
@@ -77,7 +77,7 @@ Of the report, given the weights that were counted:
 - The rows for most and least likely have the highest and the lowest weight. They name the lowest six results that have it, and say how many more do, unless all tie. That's proved down to the digits for numbers. Turning a shuffle's result into its order is only tested.
 - The distance is half the sum of the differences between each result's chance and its fair share.
 - Each printed fraction equals the number that was worked out, and is in lowest terms. The decimal after it is only tested.
-- `--each` makes one line for each declared result, in order, with that result's weight.
+- `--each` makes one line for each declared result, in order, with that result's weight. That the search found the result's own set is checked on every line.
 - Nothing is reported until a count has finished, and the exit is chosen by the same verdict. Writing the text out, and the numbers of the exit codes, are only tested.
 
 Of the counting:
@@ -96,6 +96,7 @@ Before anything is printed, the program checks that the sets of results are in o
 - Giving each operation its operands, splitting and merging sets of inputs, counting the inputs behind each result of a formula, adding those up, and the use of the loop factors.
 - The expected bits.
 - That every fault, and running out of steps, ends in a refusal.
+- That the steps bound the time and the memory. src/budget.tests allows four times the work of a plain count, and twice the memory that's given above.
 
 | The tests in src/ | Compare the program with |
 |-|-|
