@@ -72,7 +72,7 @@ pub proof fn highest_run(a: Int, mask: Int, start: Int, end: Int) {
   top = a.floor_mod(above)
   high_and_low(a.floor_div(above), top, 0, mask, end)
   with_zero(a.floor_div(above))
-  prove and_of(a, mask) == and_of(top, mask)
+  prove and_of(a, mask) == and_of(top, mask)  // The bits above the mask drop out.
 
   if start > 0 { power_grows_with_exponent(2, end, start - 1) }
   power_of_sum(2, end - start, start)

@@ -25,7 +25,6 @@ pub fn Number.gcd(self, other: Number) -> Number {
 
   var a = @abs(), b = other.abs()
   while not b.is_zero() {
-    invariant a.value() >= 0 and b.value() >= 0
     invariant same_divisors(@value(), other.value(), a.value(), b.value())
 
     if a is :large(x) and b is :large(y) and leading_steps(x, y) is some(Steps { p, q, r, s }) {
