@@ -1,11 +1,7 @@
 # Notes
 
 ## Open questions
-- The spec gives no notation for recipes, no layout for the report and no exit codes. README.md has the ones that were chosen.
-- The spec doesn't say which results a recipe is meant to have. Each recipe has to declare them, since a result that never comes out would otherwise go unnoticed.
-- The spec doesn't say which distance it means. It's taken to be the total variation distance.
-- The spec doesn't say how large is too large. The limit is on counting steps, and never on time, so a recipe gets the same answer on every machine.
-- The spec doesn't say which wide recipes have to be supported. Three plausible kinds are refused as too large: a sum or a comparison of two wide draws, a second division of a wide product, and a pair of large bounded numbers joined into one, as in `bits(32) % 10 ** 6 * 10 ** 6 + bits(32) % 10 ** 6`. Each would need a closed form of its own.
+None.
 
 ## Rules that must always hold
 1. A recipe is called uniform only when every declared result has exactly the same weight, including those that never come out.
@@ -14,8 +10,13 @@
 4. A recipe that's too large to count is refused. No verdict rests on sampling, or on a part of the inputs.
 5. The weights, the distance and the expected bits are exact. A rounded figure is marked as one, and decides nothing.
 6. A recipe that can go wrong, even on one input, gets no verdict.
+7. In a sweep, each value's verdict and figures are exactly those of the recipe edited to that value and run alone.
+8. A sweep says `uniform` only when every listed value was counted and is uniform.
+9. No listed value is worse than the one named as worst.
 
 ## Other rules
+- The limit on a count is in steps, and never in time, so a recipe gets the same answer on every machine.
+- Three kinds of wide recipe are refused as too large, as the owner has decided: a sum or a comparison of two wide draws, a second division of a wide product, and a pair of large bounded numbers joined into one, as in `bits(32) % 10 ** 6 * 10 ** 6 + bits(32) % 10 ** 6`.
 - A fault that no input reaches isn't reported. But a variable has to be set on every path that reads it, and a `const`, a width or a cap has to be sound, even where no input goes. Only what a constant condition skips is let off.
 - If a recipe has several faults, which one is reported can depend on the method. One that's also too large may be refused before its fault is found.
 - `else` and `fallback` go on the line of the brace before them.
@@ -28,3 +29,8 @@
 - Whatever `--max-steps` says, a recipe is too large if it has more than a megabyte of text, 256 items, 1,000 variables, or 20,000 operations or 200,000 parts once its `for` loops are unrolled. So is one with a constant or a draw of more than 16,384 bits, a shift or an exponent above 16,384, or with a capped loop that has more than 2^32 tries, or whose tries draw more than 262,144 bits in all before their last `reject`. One that works out a longer number from its draws may be counted by intervals, or refused.
 - Nesting of more than about 100 levels, or an expression of more than about 500 operators in a row, is a mistake.
 - A reader that closes the output ends the program quietly, with 141.
+- `--for` replaces the constant's own expression, which has to parse but isn't worked out.
+- `--for` allows spaces around NAME and within LIST. An empty item, a `#`, a line break, or a name or a draw that `and` or `or` would skip makes LIST malformed. A number of more than 16,384 bits is too large there, as in a recipe.
+- The recipe's syntax, NAME and every item of LIST are checked before the limit of 100,000 values.
+- A refusal for a value of `--for` begins with that value even if it's the only one. The rest is the message that the recipe would get alone.
+- A sweep gives its values as the longest runs of consecutive numbers, lowest first, with `...` for those after the sixth. Of the values that tie for worst it names the lowest, and `infinite` ties with itself.
