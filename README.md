@@ -14,9 +14,10 @@ Build it with `stet build -o tmp/bias`, and give it a recipe's file, or `-` for 
     least likely   5, 6
                    weight 42 each, chance 21/128 (about 0.164063)
     distance       1/192 (about 0.00520833)
+    ratio          43/42 (about 1.02381)
     expected bits  8
 
-A result's weight is the number of inputs behind it, out of the total. An uncapped loop counts the inputs that one attempt accepts, and a capped one counts the inputs for all its tries. The distance is the total variation distance from uniform: half the sum of the differences between each result's chance and its fair share. The expected bits include those of rejected attempts.
+A result's weight is the number of inputs behind it, out of the total. An uncapped loop counts the inputs that one attempt accepts, and a capped one counts the inputs for all its tries. The distance is the total variation distance from uniform: half the sum of the differences between each result's chance and its fair share. The ratio is the highest weight divided by the lowest, or `infinite` if a declared result never comes out. The expected bits include those of rejected attempts.
 
 | Option | |
 |-|-|

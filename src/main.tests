@@ -17,6 +17,7 @@ test "a biased recipe is reported, and exits with 1" with scenarios {
     least likely   5, 6
                    weight 42 each, chance 21/128 (about 0.164063)
     distance       1/192 (about 0.00520833)
+    ratio          43/42 (about 1.02381)
     expected bits  8
 
     """
@@ -38,6 +39,7 @@ test "a uniform recipe is reported, and exits with 0" with scenarios {
     least likely   all of them
                    weight 8 each, chance 1/4 (0.25)
     distance       0
+    ratio          1
     expected bits  5
 
     """
@@ -61,6 +63,7 @@ test "a shuffle's orders are named and listed, by either method" with scenarios 
     least likely   [1 0 2], [1 2 0], [2 0 1]
                    weight 0 each, chance 0
     distance       1/2 (0.5)
+    ratio          infinite
     expected bits  3
 
     [0 1 2]\t2
@@ -88,11 +91,33 @@ test "a result that stands alone is named alone, however slight its bias" with s
     least likely   0, 1
                    weight 6148914691236517205 each, chance 6148914691236517205/18446744073709551616 (about 0.333333)
     distance       1/27670116110564327424 (about 3.61401e-20)
+    ratio          6148914691236517206/6148914691236517205 (about 1)
     expected bits  64
 
     """
   with_tool(() => {
     expect run_command("-", input: "results -1 to 1; return bits(64) % 3 - 1")
+      == CommandResult { exit_code: 1, stdout: expected }
+  })
+}
+
+test "the ratio is infinite if a declared result never comes out" with scenarios {
+  expected = """
+    verdict        biased
+    results        0 to 2 (3 in all)
+    counted by     enumeration
+    total weight   2
+    most likely    0, 1
+                   weight 1 each, chance 1/2 (0.5)
+    least likely   2
+                   weight 0, chance 0
+    distance       1/3 (about 0.333333)
+    ratio          infinite
+    expected bits  1
+
+    """
+  with_tool(() => {
+    expect run_command("-", input: "results 0 to 2\nreturn bits(1)\n")
       == CommandResult { exit_code: 1, stdout: expected }
   })
 }

@@ -221,6 +221,11 @@ fn check_count(count: Count, model: Tallies, first: i128, last: i128) {
 
   most = model.inputs.values().max() else 0
   least = if missing > 0 { 0 } else { model.inputs.values().min() else 0 }
+  match odds.ratio() {
+    :finite(ratio) => expect ratio.equals(most, least)
+    :infinite => expect least == 0
+  }
+
   for (weight, inputs) in [(odds.highest_weight(), most), (odds.lowest_weight(), least)] {
     expect Fraction(weight, odds.total).equals(inputs, total)
     tied = model.inputs.filter((_, each) => each == inputs).keys().sorted()

@@ -1,6 +1,7 @@
 // The weight of every result, and what follows from those weights.
 part odds_proofs
 
+import ./figure { Figure }
 import ./fraction { Fraction }
 import ./number { Number, Whole, zero }
 import ./span { Span }
@@ -212,6 +213,17 @@ pub fn Odds.distance(self) -> Fraction {
   }
 
   Fraction(gaps, @total.mul(count).mul(Number(2)))
+}
+
+// Returns the highest weight divided by the lowest.
+pub fn Odds.ratio(self) -> Figure {
+  claim (result is :infinite) == @is_lowest(0)
+  claim if result is :finite(ratio) {
+    @is_highest(ratio.numerator.value()) and @is_lowest(ratio.denominator.value())
+  }
+
+  lowest = @lowest_weight()
+  if lowest.is_zero() { :infinite } else { :finite(Fraction(@highest_weight(), lowest)) }
 }
 
 pub fn Odds.count_with(self, weight: Number) -> Number {

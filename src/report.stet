@@ -30,6 +30,7 @@ pub fn summary(count: Count, outcomes: Outcomes) -> Text {
   }
 
   claim result.contains("distance       " + count.odds.distance().describe() + "\n")
+  claim result.contains("ratio          " + count.odds.ratio().describe() + "\n")
   claim result.ends_with("expected bits  " + count.expected_bits.describe() + "\n")
 
   odds = count.odds
@@ -41,6 +42,7 @@ pub fn summary(count: Count, outcomes: Outcomes) -> Text {
     most likely    {extreme(odds.highest_weight(), odds, outcomes)}
     least likely   {extreme(odds.lowest_weight(), odds, outcomes)}
     distance       {odds.distance().describe()}
+    ratio          {odds.ratio().describe()}
     expected bits  {count.expected_bits.describe()}
 
     """
