@@ -28,8 +28,9 @@ type Compiler {
   line: Int = 1,
 }
 
-pub fn compile(source: Str) -> Program {
-  parsed = recipe.parse(source)
+pub fn compile(source: Str) -> Program { compile_parsed(recipe.parse(source)) }
+
+pub fn compile_parsed(parsed: recipe.Recipe) -> Program {
   var compiler = Compiler { is_shuffle: parsed.declaration is :shuffle(_) }
   outcomes = compiler.add_recipe(parsed) catch e {
     problem = match e {
@@ -48,6 +49,12 @@ pub fn compile(source: Str) -> Program {
 
   check_attempts(compiled, compiler.slot_names)
   compiled
+}
+
+// Works out a constant expression that's outside any recipe.
+pub fn evaluate(expression: Expression) -> Number {
+  var compiler = Compiler { is_shuffle: false }
+  compiler.constant(expression, "a value")
 }
 
 // Attempts are counted as independent, so one that's rejected mustn't affect the next.

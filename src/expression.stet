@@ -12,6 +12,19 @@ pub type Expression =
   | both(Expression, Expression)
   | either(Expression, Expression)
 
+// Returns whether it has no name and no draw, even in a part that `and` or `or` would skip.
+pub fn Expression.is_only_numbers(self) -> Bool {
+  max_depth 500
+
+  match self {
+    :literal(_) => true
+    :name(_) | :bits(_) => false
+    :bit_length(inner) => inner.is_only_numbers()
+    :binary(_, left, right) | :both(left, right) | :either(left, right) =>
+      left.is_only_numbers() and right.is_only_numbers()
+  }
+}
+
 // These functions keep the low bits of a number, as a cast to an unsigned type does.
 table Cast | width: Size {
   u8       | 8

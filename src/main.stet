@@ -6,8 +6,11 @@ import ./budget { Budget }
 import ./compiler
 import ./counter
 import ./odds
+import ./program { Program }
 import ./refusal { Refusal }
 import ./report
+import ./template { Template }
+import ./value_list
 
 // Counts exactly how often each result comes out of a recipe for turning random bits into bounded
 // numbers or short shuffles. Exits with 0 if it's uniform, 1 if it's biased, 2 for a mistake, and 3
@@ -15,11 +18,14 @@ import ./report
 data Options {
   recipe: cli.FileOrDash,                  // the recipe's file, or - for standard input
   each: Bool,                              // also list every result with its weight
+  settings: List<(Text, Text)>,            // count the recipe with these values of a constant
   method: counter.Method?,                 // count in this way, whatever the size of the recipe
   max_steps: Size = budget.default_steps,  // refuse a recipe that takes more steps than this
-}
+} where settings.size <= 1, "--for can only be given once"
 
-Options is cli.Cli { recipe as "RECIPE", method as "--method" }
+Options is cli.Cli {
+  recipe as "RECIPE", settings as "--for NAME=LIST", method as "--method"
+}
 
 table Exit    | code: u8 {
   uniform     | 0
@@ -41,6 +47,19 @@ fn read_recipe(file: cli.FileOrDash) -> Text {
 }
 
 fn run(options: Options) -> Exit {
+  claim if succeeds { last run_once returned exit and exit == result }
+  claim never uses Stdout except [run_once]
+
+  source = read_recipe(options.recipe)
+  (name, list) = options.settings.first() else return run_once(compiler.compile(source), options)
+  template = Template(source, name.trim())
+  value = value_list.parse_value(list)
+  run_once(template.compile(value), options) catch Refusal(refused) {
+    fail refused.about(template.describe(value))
+  }
+}
+
+fn run_once(program: Program, options: Options) -> Exit {
   claim if succeeds and result is :uniform { odds.Odds.is_uniform returned true }
   claim if succeeds and result is :biased { odds.Odds.is_uniform returned false }
 
@@ -55,7 +74,6 @@ fn run(options: Options) -> Exit {
   claim before io.with_stdout(_) { counter.count returned _ }
   claim never uses Stdout except [io.with_stdout]
 
-  program = compiler.compile(read_recipe(options.recipe))
   count = if options.method is some(method) {
     counter.count(program, method, Budget(options.max_steps))
   } else {

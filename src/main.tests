@@ -160,3 +160,51 @@ test "a statement after a comment and a lone CR isn't left out of the count" wit
     expect run_command("-", input: source) == CommandResult { exit_code: 2, stderr }
   })
 }
+
+const remainder = "const n = 6\nresults 0 to n - 1\nreturn bits(8) % n\n"
+
+test "--for with one value gives the ordinary report" with scenarios {
+  source = "const low = 1\nresults low to low + 2\nreturn bits(3) % 3 + low\n"
+  expected = """
+    verdict        biased
+    results        -1 to 1 (3 in all)
+    counted by     enumeration
+    total weight   8
+    most likely    -1, 0
+                   weight 3 each, chance 3/8 (0.375)
+    least likely   1
+                   weight 2, chance 1/4 (0.25)
+    distance       1/12 (about 0.0833333)
+    ratio          3/2 (1.5)
+    expected bits  3
+
+    -1\t3
+    0\t3
+    1\t2
+
+    """
+  with_tool(() => {
+    expect run_command("- --for low=-1 --each", input: source)
+      == CommandResult { exit_code: 1, stdout: expected }
+  })
+}
+
+test "--for says which value or name is at fault" with scenarios {
+  (options, exit_code, message) = each(
+    ("n=0", u8(2), "n = 0: line 2: there are no results from 0 to -1"),
+    ("n=3 --max-steps 9", u8(3), "n = 3: line 3: too large to count: it takes more than 9 steps"),
+    ("k=3", u8(2), "--for: `k` isn't a constant declared before `results` or `shuffle`"),
+  )
+  with_tool(() => {
+    expect run_command("- --for {options}", input: remainder)
+      == CommandResult { exit_code, stderr: "bias: {message}\n" }
+  })
+}
+
+test "--for is given once, with a name and a list" with scenarios {
+  (options, message) = each(("n=1 --for n=1", "only be given once"), ("n", "NAME="))
+  with_tool(() => {
+    refused = run_command("- --for {options}", input: remainder)
+    expect refused.exit_code == 2 and refused.stdout == "" and refused.stderr.contains(message)
+  })
+}

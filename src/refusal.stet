@@ -15,6 +15,11 @@ pub fn too_large(reason: Str) -> Refusal {
 // Blames a line of the recipe, unless one is blamed already.
 pub fn Refusal.at(take self, line: Int) -> Refusal { Refusal { ..self, line: @line else line } }
 
+// Begins the whole message, with any line that it blames, with what it's about.
+pub fn Refusal.about(self, subject: Str) -> Refusal {
+  Refusal { cause: @cause, message: "{subject}: {self}" }
+}
+
 pub Refusal is Shown {
   fn text(self) -> Text {
     if @line is some(line) { "line {line}: {@message}" } else { @message }
