@@ -29,3 +29,27 @@ test "a value has a recipe's limits, but no line" {
   expect parse_value("2**16384") fails Refusal { cause: :too_large, .. }
   expect complaint(each("(", "-", "0+", "0 and ").repeat(5000) + "1").ends_with("nested too deeply")
 }
+
+test "values are taken once each, in rising order" (first: i8, ranges: List<(i8, u8)>) {
+  var list = "{first}", listed = Set.of([Int(first)])
+  for (from, length) in ranges {
+    to = Int(from) + length % 40
+    list.add(",{from}..{to}")
+    for value in Int(from)..=to { listed.add(value) }
+  }
+
+  expect parse(list) == listed.keys().sorted().map(value => Number(value))
+}
+
+test "a malformed list is a mistake, even if it's also too long" {
+  list = each("1,", ",1", "1,,2", "1..", "..1", "1...3", "1..2..3", "2..1", "(1,2)", "0..2**64,n")
+  expect parse(list) fails Refusal { cause: :mistake, .. }
+}
+
+test "a list has up to 100,000 different values" {
+  expect parse("1..100000,1..100000,7").size == 100_000
+  expect parse("2**64..2**64+49999,-49999..0").size == 100_000
+  for list in ["0..100000", "1..100000,-5", "1..60000,50000..100001", "0..2**64"] {
+    expect parse(list) fails Refusal { cause: :too_large, .. }
+  }
+}
