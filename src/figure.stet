@@ -11,3 +11,21 @@ pub fn Figure.describe(self) -> Text {
     :infinite => "infinite"
   }
 }
+
+// `infinite` beats every number, and ties with itself.
+pub spec fn Figure.beats(self, other: Figure) -> Bool {
+  :finite(b) = other else return false
+  :finite(a) = self else return true
+  a.numerator.value() * b.denominator.value() > b.numerator.value() * a.denominator.value()
+}
+
+pub fn Figure.is_above(self, other: Figure) -> Bool {
+  claim result == @beats(other)
+
+  match (self, other) {
+    (_, :infinite) => false
+    (:infinite, :finite(_)) => true
+    (:finite(a), :finite(b)) =>
+      b.numerator.mul(a.denominator).is_below(a.numerator.mul(b.denominator))
+  }
+}

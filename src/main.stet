@@ -5,10 +5,13 @@ import system
 import ./budget { Budget }
 import ./compiler
 import ./counter
+import ./number { Number }
 import ./odds
 import ./program { Program }
 import ./refusal { Refusal }
 import ./report
+import ./sweep { Job }
+import ./sweep_report
 import ./template { Template }
 import ./value_list
 
@@ -47,12 +50,13 @@ fn read_recipe(file: cli.FileOrDash) -> Text {
 }
 
 fn run(options: Options) -> Exit {
-  claim if succeeds { last run_once returned exit and exit == result }
-  claim never uses Stdout except [run_once]
+  claim if succeeds { run_once returned result or run_sweep returned result }
+  claim never uses Stdout except [run_once, run_sweep]
 
   source = read_recipe(options.recipe)
   (name, list) = options.settings.first() else return run_once(compiler.compile(source), options)
   template = Template(source, name.trim())
+  if value_list.is_sweep(list) { return run_sweep(template, value_list.parse(list), options) }
   value = value_list.parse_value(list)
   run_once(template.compile(value), options) catch Refusal(refused) {
     fail refused.about(template.describe(value))
@@ -89,6 +93,14 @@ fn run_once(program: Program, options: Options) -> Exit {
   })
 
   if count.odds.is_uniform() { :uniform } else { :biased }
+}
+
+fn run_sweep(take template: Template, values: [Number], options: Options) -> Exit {
+  job = Job { template, method: options.method, budget: Budget(options.max_steps) }
+  swept = job.sweep(values, options.each)
+  io.with_stdout(add => { add(sweep_report.summary(swept, job.template.name, values)) })
+
+  if swept.is_uniform() { :uniform } else { :biased }
 }
 
 fn complain(exit: Exit, message: Str) -> u8 {

@@ -1,0 +1,115 @@
+// Counts a recipe for each value of a constant, and finds the worst of them.
+import ./budget { Budget }
+import ./counter { Count, Method }
+import ./figure { Figure }
+import ./number { Number }
+import ./program { Program }
+import ./template { Template }
+
+// What was found for one value.
+pub data Row { value: Number, is_uniform: Bool, distance: Figure, ratio: Figure, bits: Figure }
+
+pub type Measure = distance | ratio | bits
+
+pub spec fn Row.figure(self, measure: Measure) -> Figure {
+  match measure {
+    :distance => @distance
+    :ratio => @ratio
+    :bits => @bits
+  }
+}
+
+// Says that no row beats this one, and that it's the first of those that tie.
+pub spec fn Row.is_worst_of(self, rows: [Row], measure: Measure) -> Bool {
+  (every row in rows { not row.figure(measure).beats(@figure(measure)) })
+    and any at in 0..rows.size {
+      rows[at] == self and every i in 0..at { @figure(measure).beats(rows[i].figure(measure)) }
+    }
+}
+
+// A row's figures can be very long, so `kept` only has the rows if they're going to be listed.
+pub type Sweep {
+  pub readonly rows: ProofOnly<List<Row>>,
+  pub readonly kept: List<Row>,
+  pub readonly uniform: List<Number>,
+  pub readonly biased: List<Number>,
+  pub readonly worst_distance: Row,
+  pub readonly worst_ratio: Row,
+  pub readonly most_bits: Row,
+}
+  claim @uniform == @rows.filter(row => row.is_uniform).map(row => row.value)
+  claim @biased == @rows.filter(row => not row.is_uniform).map(row => row.value)
+  claim @worst_distance.is_worst_of(@rows, :distance)
+  claim @worst_ratio.is_worst_of(@rows, :ratio)
+  claim @most_bits.is_worst_of(@rows, :bits)
+
+fn Sweep.new(first: Row, keeps_rows: Bool) -> Sweep {
+  claim result.rows == [first]
+  claim if keeps_rows { result.kept == [first] }
+
+  Sweep {
+    rows: proof_only([first]),
+    kept: if keeps_rows { [first] } else { [] },
+    uniform: if first.is_uniform { [first.value] } else { [] },
+    biased: if first.is_uniform { [] } else { [first.value] },
+    worst_distance: first,
+    worst_ratio: first,
+    most_bits: first,
+  }
+}
+
+fn Sweep.add(edit self, row: Row, keeps_rows: Bool) {
+  claim @rows == old @rows + [row]
+  claim if keeps_rows { @kept == old @kept + [row] }
+
+  @rows = proof_only(@rows + [row])
+  if keeps_rows { @kept.push(row) }
+  if row.is_uniform { @uniform.push(row.value) } else { @biased.push(row.value) }
+  if row.distance.is_above(@worst_distance.distance) { @worst_distance = row }
+  if row.ratio.is_above(@worst_ratio.ratio) { @worst_ratio = row }
+  if row.bits.is_above(@most_bits.bits) { @most_bits = row }
+}
+
+pub fn Sweep.is_uniform(self) -> Bool {
+  claim result == every row in @rows { row.is_uniform }
+
+  @biased.is_empty()
+}
+
+// What to count for a value, and how. Each value gets the whole budget.
+pub data Job { template: Template, method: Method?, budget: Budget }
+
+// Fails at the first value that's refused.
+pub fn Job.sweep(self, values: [Number], keeps_rows: Bool) -> Sweep uses nothing {
+  require not values.is_empty()
+
+  // Every value has a row, in order, which is what counting it gave.
+  claim if succeeds { result.rows.map(row => row.value) == values }
+  claim if succeeds {
+    every row in result.rows { Job.row returned row }
+  }
+
+  claim if succeeds and keeps_rows { result.kept == result.rows }
+
+  var sweep = Sweep(@row(values[0]), keeps_rows)
+  for at in 1..values.size { sweep.add(@row(values[at]), keeps_rows) }
+  sweep
+}
+
+fn Job.row(self, value: Number) -> Row {
+  claim if succeeds { result.value == value }
+
+  count = @count(@template.compile(value)) catch e { fail e.about(@template.describe(value)) }
+  Row {
+    value,
+    is_uniform: count.odds.is_uniform(),
+    distance: :finite(count.odds.distance()),
+    ratio: count.odds.ratio(),
+    bits: :finite(count.expected_bits),
+  }
+}
+
+fn Job.count(self, program: Program) -> Count {
+  if @method is some(method) { return counter.count(program, method, @budget) }
+  counter.count_either_way(program, @budget)
+}

@@ -1,0 +1,52 @@
+// Writes up a sweep for a person to read.
+import ./figure { Figure }
+import ./number { Number }
+import ./span { Span }
+import ./sweep { Row, Sweep }
+
+const runs_shown = 6
+
+pub fn summary(sweep: Sweep, name: Str, values: [Number]) -> Text {
+  """
+    verdict        {verdict(sweep.is_uniform())}
+    {"values of {name}".pad_end(14)} {describe(values)}
+    uniform for    {describe(sweep.uniform)}
+    biased for     {describe(sweep.biased)}
+    worst distance {worst(name, sweep.worst_distance, sweep.worst_distance.distance)}
+    worst ratio    {worst(name, sweep.worst_ratio, sweep.worst_ratio.ratio)}
+    most bits      {worst(name, sweep.most_bits, sweep.most_bits.bits)}
+
+    """
+}
+
+fn verdict(is_uniform: Bool) -> Str {
+  if is_uniform { "uniform" } else { "biased" }
+}
+
+fn worst(name: Str, row: Row, figure: Figure) -> Text {
+  "{name} = {row.value}: {figure.describe()}"
+}
+
+// The values have to be in rising order.
+fn describe(values: [Number]) -> Text {
+  if values.is_empty() { return "none" }
+  runs = runs_of(values)
+  shown = runs.first_items(runs_shown).map(run => {
+    if run.first == run.last() { "{run.first}" } else { "{run.first} to {run.last()}" }
+  })
+
+  "{shown.join(", ")}{if runs.size > runs_shown { ", ..." } else { "" }} ({values.size} in all)"
+}
+
+fn runs_of(values: [Number]) -> List<Span> {
+  var runs = List<Span>()
+  for value in values {
+    if edit runs.last() is some(run) and run.end == value {
+      run.end = value.next()
+    } else {
+      runs.push(Span.only(value))
+    }
+  }
+
+  runs
+}
