@@ -12,6 +12,15 @@ pub fn Figure.describe(self) -> Text {
   }
 }
 
+pub fn Figure.exact(self) -> Text {
+  claim if self is :finite(amount) { result == amount.exact() } else { result == "infinite" }
+
+  match self {
+    :finite(amount) => amount.exact()
+    :infinite => "infinite"
+  }
+}
+
 // `infinite` beats every number, and ties with itself.
 pub spec fn Figure.beats(self, other: Figure) -> Bool {
   :finite(b) = other else return false

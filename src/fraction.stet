@@ -67,6 +67,22 @@ pub fn Fraction.describe(self) -> Text {
   "{lowest.numerator}/{lowest.denominator} ({lowest.decimal()})"
 }
 
+// Returns the fraction in its lowest terms, with no decimal.
+pub fn Fraction.exact(self) -> Text {
+  claim if @reduced() returns lowest {
+    (numerator, denominator) = (lowest.numerator.value(), lowest.denominator.value())
+    if denominator == 1 {
+      result == signed_decimal(numerator)
+    } else {
+      result == signed_decimal(numerator) + "/" + signed_decimal(denominator)
+    }
+  }
+
+  lowest = @reduced()
+  if lowest.denominator == one { return "{lowest.numerator}" }
+  "{lowest.numerator}/{lowest.denominator}"
+}
+
 const significant_digits = 6
 
 // Returns the fraction as a decimal, which begins with "about" if it had to be rounded. No float is

@@ -20,8 +20,8 @@ import ./value_list
 // if it's too large to count.
 data Options {
   recipe: cli.FileOrDash,                  // the recipe's file, or - for standard input
-  each: Bool,                              // also list every result with its weight
-  settings: List<(Text, Text)>,            // count the recipe with these values of a constant
+  each: Bool,                              // also list every result, or every value of a sweep
+  settings: List<(Text, Text)>,            // give a constant these values, as in n=1..9,2**31
   method: counter.Method?,                 // count in this way, whatever the size of the recipe
   max_steps: Size = budget.default_steps,  // refuse a recipe that takes more steps than this
 } where settings.size <= 1, "--for can only be given once"
@@ -98,7 +98,13 @@ fn run_once(program: Program, options: Options) -> Exit {
 fn run_sweep(take template: Template, values: [Number], options: Options) -> Exit {
   job = Job { template, method: options.method, budget: Budget(options.max_steps) }
   swept = job.sweep(values, options.each)
-  io.with_stdout(add => { add(sweep_report.summary(swept, job.template.name, values)) })
+  io.with_stdout(add => {
+    add(sweep_report.summary(swept, job.template.name, values))
+    if options.each {
+      add("\n")
+      for row in swept.kept { add(sweep_report.line(row)) }
+    }
+  })
 
   if swept.is_uniform() { :uniform } else { :biased }
 }

@@ -296,3 +296,60 @@ test "each value of a sweep gets the method, and all of the steps" with scenario
       == CommandResult { exit_code: 3, stderr }
   })
 }
+
+test "--each lists the values of a sweep" with scenarios {
+  source = """
+    const n = 6
+    results 0 to n - 1
+    return bits(8) % n
+    """
+  expected = """
+    verdict        biased
+    values of n    1 to 7 (7 in all)
+    uniform for    1 to 2, 4 (3 in all)
+    biased for     3, 5 to 7 (4 in all)
+    worst distance n = 7: 3/448 (about 0.00669643)
+    worst ratio    n = 7: 37/36 (about 1.02778)
+    most bits      n = 1: 8
+
+    1\tuniform\t0\t1\t8
+    2\tuniform\t0\t1\t8
+    3\tbiased\t1/384\t86/85\t8
+    4\tuniform\t0\t1\t8
+    5\tbiased\t1/320\t52/51\t8
+    6\tbiased\t1/192\t43/42\t8
+    7\tbiased\t3/448\t37/36\t8
+
+    """
+  with_tool(() => {
+    expect run_command("- --for n=1..7 --each", input: source)
+      == CommandResult { exit_code: 1, stdout: expected }
+  })
+}
+
+test "an infinite ratio beats any number, and ties with itself" with scenarios {
+  source = """
+    const k = 3
+    shuffle k
+    for i from k - 1 down to 1 \{ swap i, bits(4) % i }
+    """
+  expected = """
+    verdict        biased
+    values of k    1 to 4 (4 in all)
+    uniform for    1 (1 in all)
+    biased for     2 to 4 (3 in all)
+    worst distance k = 4: 3/4 (0.75)
+    worst ratio    k = 2: infinite
+    most bits      k = 4: 12
+
+    1\tuniform\t0\t1\t0
+    2\tbiased\t1/2\tinfinite\t4
+    3\tbiased\t2/3\tinfinite\t8
+    4\tbiased\t3/4\tinfinite\t12
+
+    """
+  with_tool(() => {
+    expect run_command("- --for k=1..4 --each", input: source)
+      == CommandResult { exit_code: 1, stdout: expected }
+  })
+}

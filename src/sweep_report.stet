@@ -19,6 +19,12 @@ pub fn summary(sweep: Sweep, name: Str, values: [Number]) -> Text {
     """
 }
 
+// Returns the line that `--each` gives a value.
+pub fn line(row: Row) -> Text {
+  figures = "{row.distance.exact()}\t{row.ratio.exact()}\t{row.bits.exact()}"
+  "{row.value}\t{verdict(row.is_uniform)}\t{figures}\n"
+}
+
 fn verdict(is_uniform: Bool) -> Str {
   if is_uniform { "uniform" } else { "biased" }
 }

@@ -1,0 +1,146 @@
+// Compares a sweep with a model, which edits the recipe's text for each value, runs it alone and
+// reads the figures back from its ordinary report.
+import random
+import ./compiler
+import ./generator { some_sketch }
+import ./ratio { Ratio, integer_of }
+import ./report
+import ./sweep_report
+
+// `rest` is all of a recipe but its first constant, n.
+data Case { rest: Text, values: List<Int>, method: Method? = none, steps: Size = 20_000_000 }
+
+fn Case.swept(self) -> Text {
+  job = Job {
+    template: Template("const n = 1\n{@rest}", "n"),
+    method: @method,
+    budget: Budget(@steps),
+  }
+
+  values = @values.map(value => Number(value))
+  sweep = job.sweep(values, keeps_rows: true) catch e { return "{e.cause}: {e}" }
+  sweep_report.summary(sweep, "n", values) + sweep.kept.map(sweep_report.line).join("")
+}
+
+fn Case.alone(self, value: Int) -> Text {
+  edited = compiler.compile("const n = {value}\n{@rest}")
+  count = if @method is some(method) {
+    counter.count(edited, method, Budget(@steps))
+  } else {
+    counter.count_either_way(edited, Budget(@steps))
+  }
+
+  report.summary(count, edited.outcomes)
+}
+
+fn field(printed: Str, label: Str) -> Text {
+  printed.lines().filter_map(line => line.strip_prefix(label))[0].trim()
+}
+
+fn is_less(a: Str, b: Str) -> Bool {
+  if a == "infinite" or b == "infinite" { return a != "infinite" }
+  read_fraction(a).is_below(read_fraction(b))
+}
+
+fn read_fraction(described: Str) -> Ratio {
+  (numerator, denominator) = described.cut(' ').0.cut('/')
+  Ratio(integer_of(numerator), integer_of(denominator else "1"))
+}
+
+fn worst(reports: Map<Int, Text>, label: Str) -> Text {
+  for value, printed in reports {
+    figure = field(printed, label)
+    if not reports.any((_, other) => is_less(figure, field(other, label))) {
+      return "n = {value}: {figure}"
+    }
+  }
+
+  panic("some value is the worst")
+}
+
+fn runs(values: [Int]) -> Text {
+  if values.is_empty() { return "none" }
+  firsts = values.filter(value => not values.has(value - 1))
+  lasts = values.filter(value => not values.has(value + 1))
+  named = List.filled_by(min(firsts.size, 7), at => {
+    if at == 6 {
+      "..."
+    } else if firsts[at] == lasts[at] {
+      "{firsts[at]}"
+    } else {
+      "{firsts[at]} to {lasts[at]}"
+    }
+  })
+
+  "{named.join(", ")} ({values.size} in all)"
+}
+
+fn Case.modeled(self) -> Text {
+  var reports = Map<Int, Text>(), listing = ""
+  for value in @values {
+    printed = @alone(value) catch e { return "{e.cause}: n = {value}: {e}" }
+    fields = ["verdict", "distance", "ratio", "expected bits"].map(
+      label => "{field(printed, label).cut(' ').0}"
+    )
+    listing.add("{value}\t{fields.join("\t")}\n")
+    reports[value] = printed
+  }
+
+  uniform = reports.filter((_, printed) => field(printed, "verdict") == "uniform").keys()
+  """
+    verdict        {if uniform == @values { "uniform" } else { "biased" }}
+    values of n    {runs(@values)}
+    uniform for    {runs(uniform)}
+    biased for     {runs(@values.filter(value => not uniform.has(value)))}
+    worst distance {worst(reports, "distance")}
+    worst ratio    {worst(reports, "ratio")}
+    most bits      {worst(reports, "expected bits")}
+    {listing}
+    """
+}
+
+// Returns whether the sweep has a verdict.
+fn Case.check(self) -> Bool {
+  expected = @modeled()
+  expect @swept() == expected
+  expected.starts_with("verdict")
+}
+
+// Each draws w bits at a time. Some go wrong for some bounds.
+const helpers: List<Text> = [
+  "return bits(w) % n",
+  "return bits(w) * n >> w",
+  "return bits(w) / (2 ** w / n)",
+  "return bits(w) & n - 1",
+  "x = bits(w); return (x xor x >> 3) % n",
+  "try forever \{ m = bits(w) * n; reject if m % 2 ** w < 2 ** w % n }; return m >> w",
+  "try forever \{ m = bits(w) * n; reject if m % 2 ** w < 2 ** w % n - 1 }; return m >> w",
+  "try 3 times \{ x = bits(bit_length(n - 1)); reject if x >= n } fallback \{ x = x - n }; return x",
+]
+
+fn some_case(seed: Int) -> Case {
+  var rng = random.new(seed)
+  values = List.filled_by(rng.between(1, 24), _ => rng.between(0, 40))
+  Case {
+    rest: "const w = {rng.between(4, 11)}; results 0 to n - 1\n{helpers[rng.below(helpers.size)]}",
+    values: Set.of(values).keys().sorted(),
+    method: Method.all.get(rng.below(4)),
+    steps: if rng.below(3) == 0 { 100 << rng.below(10) } else { 20_000_000 },
+  }
+}
+
+test "a sweep of a helper agrees with its values run alone" (seed: Int) {
+  set_time_limit(120s)
+  _ = some_case(seed).check()
+}
+
+test "of some fixed sweeps, about half have a verdict" {
+  set_time_limit(120s)
+  expect 100 < List.filled_by(300, seed => seed).count(seed => some_case(seed).check()) < 200
+}
+
+test "a sweep of a made-up recipe agrees with its values run alone" (seed: Int) {
+  set_time_limit(120s)
+  rest = some_sketch(seed, :narrow).source(0, 31).replace("results 0 to 31", "results 0 to n")
+  _ = Case { rest, values: [15, 31, 32] }.check()
+}
