@@ -47,7 +47,7 @@ expect_exit 3 "$PROGRAM" "$examples/scrambled.recipe"
 expect_text err 'too large to count'
 
 # A listing that could never be held in memory starts at once.
-echo 'results 0 to 2 ** 64 - 1; return bits(64)' | "$PROGRAM" - --each | head -n 20 > out
+echo 'results 0 to 2 ** 64 - 1; return bits(64)' | "$PROGRAM" - --each | head -n 21 > out
 expect_text out "$(printf '8\t1')"
 
 # Lost output can't be taken for a verdict.
