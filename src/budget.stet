@@ -14,6 +14,8 @@ pub type Budget { limit: Size, left: Size }
 
 pub fn Budget.new(limit: Size = default_steps) -> Budget { Budget { limit, left: limit } }
 
+pub fn Budget.at_most(self, steps: Size) -> Budget { Budget(min(@left, steps)) }
+
 pub fn Budget.spend(edit self, steps: Size) {
   if steps > @left {
     fail too_large("it takes more than {@limit.with_commas()} steps")

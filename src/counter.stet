@@ -24,6 +24,9 @@ pub table Method | title: Str {
 // A recipe is small if it draws no more than this, counting each loop's attempt once.
 const small_recipe_bits = 16
 
+// What `count_quickly` may waste on a small recipe that has no closed form.
+const trial_steps_per_input = 2
+
 // Paths that wait are split until they could merge, unless that takes more parts than this.
 const max_settling_parts = 256
 
@@ -56,9 +59,7 @@ pub fn count_either_way(program: Program, budget: Budget) -> Count uses nothing 
   claim if succeeds { last count returned whole and identical(whole, result) }
   claim if succeeds { count never failed Refusal { cause: :mistake, .. } }
 
-  bits =
-    program.code.sum(instruction => if instruction.action is :draw(_, width) { width } else { 0 })
-  methods: [Method; 2] = if bits <= small_recipe_bits {
+  methods: [Method; 2] = if bits_drawn(program) <= small_recipe_bits {
     [:enumeration, :intervals]
   } else {
     [:intervals, :enumeration]
@@ -70,6 +71,24 @@ pub fn count_either_way(program: Program, budget: Budget) -> Count uses nothing 
       fail if second.cause is :too_large { first } else { second }
     }
   }
+}
+
+// Finds the same chances as `count_either_way`, for when it doesn't matter which method does. A
+// small recipe with a closed form is far quicker to count by intervals, so that's tried first, with
+// fewer steps than enumeration would take.
+pub fn count_quickly(program: Program, budget: Budget) -> Count uses nothing {
+  // A refusal is always the ordinary one, since the fault that's found can depend on the method.
+  claim if fails { count_either_way failed _ }
+
+  bits = bits_drawn(program)
+  if bits > small_recipe_bits { return count_either_way(program, budget) }
+  count(program, :intervals, budget.at_most(trial_steps_per_input << bits)) catch _ {
+    count_either_way(program, budget)
+  }
+}
+
+fn bits_drawn(program: Program) -> Int {
+  program.code.sum(instruction => if instruction.action is :draw(_, width) { width } else { 0 })
 }
 
 pub fn count(program: Program, method: Method, take budget: Budget) -> Count uses nothing {

@@ -219,3 +219,11 @@ test "a capped loop whose tries draw well under 262,000 bits is counted" (method
   source = "results 0 to 1; try 140_000 times \{ x = bits(1); reject if x } fallback \{}; return x"
   expect method.counted(source).odds.lowest_weight() == one
 }
+
+test "a quick count only uses intervals for a small recipe if they're quick" {
+  closed = compiler.compile("results 0 to 5; return bits(16) * 6 >> 16")
+  expect count_quickly(closed, Budget()).method == :intervals
+  expect count_quickly(closed, Budget(100)) fails Refusal { cause: :too_large, .. }
+  scrambled = compiler.compile("results 0 to 5; x = bits(16); return x * x % 6")
+  expect count_quickly(scrambled, Budget()).method == :enumeration
+}

@@ -111,5 +111,5 @@ fn Job.row(self, value: Number) -> Row {
 
 fn Job.count(self, program: Program) -> Count {
   if @method is some(method) { return counter.count(program, method, @budget) }
-  counter.count_either_way(program, @budget)
+  counter.count_quickly(program, @budget)
 }

@@ -40,3 +40,19 @@ check 2 "results 0 to 1; return 0$(yes +0 | head -n 500000 | tr -d '\n')" 'neste
 lines=$(echo 'results 0 to 2 ** 27; if bits(1) { return bits(18) * 301 }; return bits(18) * 307' |
   (ulimit -t 10; "$PROGRAM" - --each) | head -n 500000 | wc -l)
 [ "$lines" -eq 500000 ] || { echo "only $lines lines were listed in 10 seconds"; exit 1; }
+
+# Takes a width, a list of bounds, what to take off the threshold of Lemire's method, and a row that
+# the sweep has to print within a minute.
+check_sweep() {
+  echo "const n = 6; results 0 to n - 1
+    try forever { m = bits($1) * n; reject if u$1(m) < u$1(-n) % n - $3 }
+    return m >> $1" | (ulimit -t 60; "$PROGRAM" - --for "n=$2") > out || true
+  grep -qxF -- "$4" out || { echo "$1 bits, n=$2: expected '$4', but got:"; cat out; exit 1; }
+}
+
+for width in 16 32 64; do
+  check_sweep "$width" 1..65536 0 'uniform for    1 to 65536 (65536 in all)'
+done
+
+# The threshold less 1 is only a product's low half if the bound is odd.
+check_sweep 32 1..100000 1 'biased for     3, 5, 7, 9, 11, 13, ... (49999 in all)'
