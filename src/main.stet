@@ -96,6 +96,19 @@ fn run_once(program: Program, options: Options) -> Exit {
 }
 
 fn run_sweep(take template: Template, values: [Number], options: Options) -> Exit {
+  // It only exits with 0 if every value was counted, and is uniform.
+  claim if succeeds {
+    any sweep_report.summary(swept, _, _) returned _ {
+      swept.rows.map(row => row.value) == values
+        and result
+          == if (every row in swept.rows { row.is_uniform }) { Exit.uniform } else { Exit.biased }
+    }
+  }
+
+  // Nothing is printed until the whole sweep has been finished.
+  claim before io.with_stdout(_) { Job.sweep returned _ }
+  claim never uses Stdout except [io.with_stdout]
+
   job = Job { template, method: options.method, budget: Budget(options.max_steps) }
   swept = job.sweep(values, options.each)
   io.with_stdout(add => {

@@ -27,6 +27,26 @@ pub spec fn Row.is_worst_of(self, rows: [Row], measure: Measure) -> Bool {
     }
 }
 
+proof fn Row.against_one_more(self, rows: [Row], next: Row, measure: Measure) {
+  require @is_worst_of(rows, measure)
+  claim if next.figure(measure).beats(@figure(measure)) {
+    next.is_worst_of(rows + [next], measure)
+  } else {
+    @is_worst_of(rows + [next], measure)
+  }
+
+  (worst, new) = (@figure(measure), next.figure(measure))
+  if new.beats(worst) {
+    prove every row in rows {
+      new.beats(row.figure(measure)) and not row.figure(measure).beats(new)
+    } by {
+      new.beats_in_turn(worst, row.figure(measure))
+    }
+
+    prove (rows + [next])[rows.size] == next
+  }
+}
+
 // A row's figures can be very long, so `kept` only has the rows if they're going to be listed.
 pub type Sweep {
   pub readonly rows: ProofOnly<List<Row>>,
@@ -62,6 +82,9 @@ fn Sweep.add(edit self, row: Row, keeps_rows: Bool) {
   claim @rows == old @rows + [row]
   claim if keeps_rows { @kept == old @kept + [row] }
 
+  proof @worst_distance.against_one_more(@rows, row, :distance)
+  proof @worst_ratio.against_one_more(@rows, row, :ratio)
+  proof @most_bits.against_one_more(@rows, row, :bits)
   @rows = proof_only(@rows + [row])
   if keeps_rows { @kept.push(row) }
   if row.is_uniform { @uniform.push(row.value) } else { @biased.push(row.value) }
@@ -98,6 +121,18 @@ pub fn Job.sweep(self, values: [Number], keeps_rows: Bool) -> Sweep uses nothing
 
 fn Job.row(self, value: Number) -> Row {
   claim if succeeds { result.value == value }
+  claim before Job.count(_, compiled) {
+    last Template.compile(_, value) returned edited and identical(edited, compiled)
+  }
+
+  // These are the figures that the ordinary report gives for that count.
+  claim if succeeds {
+    last Job.count returned count
+      and result.is_uniform == count.odds.favors_none()
+      and result.distance == :finite(count.odds.distance())
+      and result.ratio == count.odds.ratio()
+      and result.bits == :finite(count.expected_bits)
+  }
 
   count = @count(@template.compile(value)) catch e { fail e.about(@template.describe(value)) }
   Row {

@@ -7,6 +7,14 @@ import ./sweep { Row, Sweep }
 const runs_shown = 6
 
 pub fn summary(sweep: Sweep, name: Str, values: [Number]) -> Text {
+  claim result.starts_with(
+    if (every row in sweep.rows { row.is_uniform }) {
+      "verdict        uniform\n"
+    } else {
+      "verdict        biased\n"
+    }
+  )
+
   """
     verdict        {verdict(sweep.is_uniform())}
     {"values of {name}".pad_end(14)} {describe(values)}

@@ -32,31 +32,71 @@ fn parse_item(item: Str) -> Span {
   Span(first, last.next())
 }
 
+spec fn is_among(n: Int, values: [Number]) -> Bool {
+  any value in values { value.value() == n }
+}
+
+spec fn is_listed(n: Int, items: [Span]) -> Bool {
+  any item in items { item.holds(n) }
+}
+
 fn values_in(items: [Span]) -> List<Number> {
   // No value is left out, added or repeated.
   claim if succeeds { is_rising(result) and result.size <= 100_000 }
   claim if succeeds {
-    every n: Whole {
-      (any value in result { value.value() == n.value })
-        == (any item in items { item.holds(n.value) })
-    }
+    every n: Whole { is_among(n.value, result) == is_listed(n.value, items) }
   }
 
   var spans = copy items, values = List<Number>()
   spans.sort_with((a, b) => a.first.is_below(b.first))
-  for span in spans {
-    var next = span.first.max(values.last()?.next() else span.first)
-    while next.is_below(span.end) {
-      if values.size == max_values {
-        fail too_large("--for has more than {max_values.with_commas()} values")
-      }
+  for at, span in spans {
+    invariant is_rising(values) and values.size <= 100_000
+    invariant every n: Whole { is_among(n.value, values) == is_listed(n.value, spans[..at]) }
 
-      values.push(next)
-      next = next.next()
+    // The last value came from a span that starts no later, so this one has nothing new below it.
+    prove if values.last() is some(last) {
+      is_among(last.value(), values) and is_listed(last.value(), spans[..at])
     }
+
+    add_rest(edit values, span)
   }
 
   values
+}
+
+// Adds the numbers of the span that are above the last value.
+fn add_rest(edit values: List<Number>, span: Span) {
+  proved require is_rising(values) and values.size <= 100_000
+  proved require if values.last() is some(last) {
+    every n: Whole {
+      if span.first.value() <= n.value <= last.value() { is_among(n.value, values) }
+    }
+  }
+
+  claim is_rising(values) and values.size <= 100_000
+  claim if succeeds {
+    every n: Whole {
+      is_among(n.value, values) == (is_among(n.value, old values) or span.holds(n.value))
+    }
+  }
+
+  var next = span.first.max(values.last()?.next() else span.first)
+  while next.is_below(span.end) {
+    invariant is_rising(values) and values.size <= 100_000
+    invariant span.first.value() <= next.value()
+      and every value in values { value.value() < next.value() }
+    invariant every n: Whole {
+      is_among(n.value, values)
+        == (is_among(n.value, old values) or span.holds(n.value) and n.value < next.value())
+    }
+
+    if values.size == max_values {
+      fail too_large("--for has more than {max_values.with_commas()} values")
+    }
+
+    values.push(next)
+    next = next.next()
+  }
 }
 
 pub fn parse_value(text: Str) -> Number {
