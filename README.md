@@ -21,11 +21,35 @@ A result's weight is the number of inputs behind it, out of the total. An uncapp
 
 | Option | |
 |-|-|
-| `--each` | Also lists every result with its weight. |
+| `--each` | Also lists every result with its weight, or in a sweep, every value with its figures. |
+| `--for NAME=LIST` | Counts the recipe for each of these values of a constant. |
 | `--method enumeration`, `--method intervals` | Counts in just that way, as a cross-check. |
 | `--max-steps N` | Sets how much work a count may take. The default is 500000000. A method that uses them all takes about ten seconds and up to a gigabyte, and the worst that are known take 25 seconds or 1.3 GB. |
 
 It exits with 0 for uniform, 1 for biased, 2 for a mistake in the recipe or the command line, 3 if the recipe is too large, and 4 if the output was lost.
+
+## Checking a range of bounds
+A helper can be uniform for one bound and biased for the next. `--for NAME=LIST` counts the recipe for each value in LIST, as if its text gave that value to NAME, a constant that's declared before `results` or `shuffle`:
+
+    $ echo 'const n = 6; results 0 to n - 1; return bits(8) % n' | tmp/bias - --for n=1..7
+    verdict        biased
+    values of n    1 to 7 (7 in all)
+    uniform for    1 to 2, 4 (3 in all)
+    biased for     3, 5 to 7 (4 in all)
+    worst distance n = 7: 3/448 (about 0.00669643)
+    worst ratio    n = 7: 37/36 (about 1.02778)
+    most bits      n = 1: 8
+
+**A sweep's verdict covers only the listed values.** It's `uniform` if all of them are, and says nothing about any other.
+
+- LIST is items joined by commas, as in `--for 'n=-3,0xff,2**31-1..2**31+1'`. Each is `A`, or `A..B` with both ends included and A not above B. A and B are constant expressions that name no constant.
+- The values are taken once each, in rising order. More than 100,000 is too large. `--for` can only be given once.
+- A LIST with no comma and no `..` gives the ordinary report for that value.
+- `--each` adds a line for each value, with tabs between its value, verdict, distance, ratio and expected bits. Those figures are held in memory until the sweep ends, on top of what a count takes.
+- `--method` applies to every value, and each gets the whole of `--max-steps`.
+- The run ends at the lowest value for which the recipe goes wrong or is too large, and prints only a message such as `bias: n = 3: line 1: ...`.
+
+Lemire's method takes a few seconds for the bounds 1 to 65,536, with draws of 16, 32 or 64 bits.
 
 ## Recipes
 This is examples/capped.recipe, and examples/ has more, such as Lemire's method and the Fisher-Yates shuffle.
@@ -65,7 +89,7 @@ In an expression, `bits(K)` draws K fresh bits, as a number below `2 ** K`. Numb
 - **A recipe that goes wrong on any input gets no verdict.** That covers an undeclared result, a position that doesn't exist, dividing by zero, `/` or `%` with a negative number, and a loop that can never accept.
 
 ## What it can count
-A recipe that draws up to 16 bits is enumerated. Wider ones are counted by interval arithmetic, which handles sums, comparisons, joining draws into a wider one, and multiplying, dividing, shifting, masking or taking a remainder by a constant. So `bits(64) * n >> 64` takes no time, even if n has 19 digits. If the first method is refused, the other is tried, with the same number of steps again.
+A recipe that draws up to 16 bits is enumerated. Wider ones are counted by interval arithmetic, which handles sums, comparisons, joining draws into a wider one, and multiplying, dividing, shifting, masking or taking a remainder by a constant. So `bits(64) * n >> 64` takes no time, even if n has 19 digits. If the first method is refused, the other is tried, with the same number of steps again. A sweep first gives a small recipe a short try by intervals, and counts it in the ordinary way if that's refused.
 
 Anything else is split into cases, such as `x * x`, `x xor x >> 7`, or a second division of a product, as in `u64(x * k) % n` or `(x * k >> 64) / n`. So is a sum or a comparison of two wide draws, as in `u32(bits(32) + bits(32))` or `bits(64) < bits(64)`, and a mask with gaps, as in `x & 0x5555_5555`. The default budget covers a short recipe of that kind with about 24 bits, about a million separate results, or a shuffle of 9 items.
 
@@ -77,16 +101,23 @@ Of the report, given the weights that were counted:
 - It says `uniform` exactly when every declared result has the same weight, including those that never come out. Each result then has exactly its share of the total.
 - The rows for most and least likely have the highest and the lowest weight. They name the lowest six results that have it, and say how many more do, unless all tie. That's proved down to the digits for numbers. Turning a shuffle's result into its order is only tested.
 - The distance is half the sum of the differences between each result's chance and its fair share.
+- The ratio is the highest weight divided by the lowest, and is `infinite` exactly when the lowest is 0.
 - Each printed fraction equals the number that was worked out, and is in lowest terms. The decimal after it is only tested.
 - `--each` makes one line for each declared result, in order, with that result's weight. That the search found the result's own set is checked on every line.
 - Nothing is reported until a count has finished, and the exit is chosen by the same verdict. Writing the text out, and the numbers of the exit codes, are only tested.
+
+Of a sweep, given LIST's items and each value's count:
+- Its values are just those of the items, once each and in rising order.
+- A value's verdict, distance, ratio and expected bits are those that the ordinary report would give for its count.
+- It says `uniform` exactly when every value is uniform, and the exit is chosen by the same verdict. Nothing is reported until every value has been counted.
+- No value has a greater distance, ratio or expected bits than the one that's chosen as worst, which is the first of any that tie. Writing the rows below the verdict, and the lines of `--each`, is only tested.
 
 Of the counting:
 - When an operation goes through on a set of inputs, however wide, no input of the set makes it go wrong, and its formula gives the right number at every one. That covers all the arithmetic, comparisons, shifts and masks, in both methods. It leaves out `&`, `|` and `xor` of two plain numbers when one doesn't fit in a signed 64 bits, which are only tested.
 - Given how many inputs one attempt rejects, the factors for a whole capped or uncapped loop are right. They lose no input, and a fallback that can be reached never gets a factor of 0.
 - The closed forms that size and search a periodic set of wide inputs or results agree with trying its numbers one by one.
 - Adding, subtracting, multiplying, dividing and comparing big numbers is exact.
-- A mistake that the first method finds isn't overruled by the second.
+- In an ordinary count, a mistake that the first method finds isn't overruled by the second.
 - The program uses no random numbers, and the counting can't read the clock.
 
 ### Checked on every run
@@ -96,6 +127,7 @@ Before anything is printed, the program checks that the sets of results are in o
 - Parsing and compiling, including `and`, `or`, and the check that attempts are independent.
 - Giving each operation its operands, splitting and merging sets of inputs, counting the inputs behind each result of a formula, adding those up, and the use of the loop factors.
 - The expected bits.
+- Reading LIST's items, and that a value's count in a sweep has the same chances as the edited recipe has alone, though it may be counted by the other method.
 - That every fault, and running out of steps, ends in a refusal.
 - That the steps bound the time and the memory. src/budget.tests allows four times the work of a plain count, and twice the memory that's given above.
 
@@ -104,4 +136,5 @@ Before anything is printed, the program checks that the sets of results are in o
 | model.tests | running a generated one-loop recipe on every string of up to 10 bits. |
 | notation.tests | an interpreter, on generated recipes with branches, `for`, casts, draws in conditions, shuffles, and nested and successive loops. Some have draws of 32 to 256 bits that are reduced at once to a small number. Some carry values between attempts, and have to be refused or counted rightly. |
 | techniques.tests | a formula for each of seven common helpers, on draws of 32 to 256 bits and bounds of up to that size, with right and wrong thresholds, capped or not. It checks the expected bits, and the chances of all results up to 30 or else of chosen ones. |
+| sweep.tests | editing a recipe's text for each value, running it alone and reading its report. It compares the whole output or refusal, with each method and with small budgets. |
 | wide.tests | answers that were worked out in other ways. |
