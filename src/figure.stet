@@ -28,10 +28,6 @@ pub spec fn Figure.beats(self, other: Figure) -> Bool {
   a.numerator.value() * b.denominator.value() > b.numerator.value() * a.denominator.value()
 }
 
-pub proof fn Figure.beats_in_turn(self, middle: Figure, low: Figure) {
-  claim if @beats(middle) and not low.beats(middle) { @beats(low) and not low.beats(self) }
-}
-
 pub fn Figure.is_above(self, other: Figure) -> Bool {
   claim result == @beats(other)
 

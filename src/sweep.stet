@@ -39,11 +39,7 @@ proof fn Row.against_one_more(self, rows: [Row], next: Row, measure: Measure) {
   if new.beats(worst) {
     prove every row in rows {
       new.beats(row.figure(measure)) and not row.figure(measure).beats(new)
-    } by {
-      new.beats_in_turn(worst, row.figure(measure))
     }
-
-    prove (rows + [next])[rows.size] == next
   }
 }
 

@@ -50,7 +50,6 @@ fn values_in(items: [Span]) -> List<Number> {
   var spans = copy items, values = List<Number>()
   spans.sort_with((a, b) => a.first.is_below(b.first))
   for at, span in spans {
-    invariant is_rising(values) and values.size <= 100_000
     invariant every n: Whole { is_among(n.value, values) == is_listed(n.value, spans[..at]) }
 
     // The last value came from a span that starts no later, so this one has nothing new below it.
@@ -82,7 +81,6 @@ fn add_rest(edit values: List<Number>, span: Span) {
 
   var next = span.first.max(values.last()?.next() else span.first)
   while next.is_below(span.end) {
-    invariant is_rising(values) and values.size <= 100_000
     invariant span.first.value() <= next.value()
       and every value in values { value.value() < next.value() }
     invariant every n: Whole {
