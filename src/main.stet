@@ -21,13 +21,13 @@ import ./value_list
 data Options {
   recipe: cli.FileOrDash,                  // the recipe's file, or - for standard input
   each: Bool,                              // also list every result, or every value of a sweep
-  settings: List<(Text, Text)>,            // give a constant these values, as in n=1..9,2**31
+  constant: (Text, Text)?,                 // give a constant these values, as in n=1..9,2**31
   method: counter.Method?,                 // count in this way, whatever the size of the recipe
   max_steps: Size = budget.default_steps,  // refuse a recipe that takes more steps than this
-} where settings.size <= 1, "--for can only be given once"
+}
 
 Options is cli.Cli {
-  recipe as "RECIPE", settings as "--for NAME=LIST", method as "--method"
+  recipe as "RECIPE", constant as "--for NAME=LIST", method as "--method"
 }
 
 table Exit    | code: u8 {
@@ -54,7 +54,7 @@ fn run(options: Options) -> Exit {
   claim never uses Stdout except [run_once, run_sweep]
 
   source = read_recipe(options.recipe)
-  (name, list) = options.settings.first() else return run_once(compiler.compile(source), options)
+  (name, list) = options.constant else return run_once(compiler.compile(source), options)
   template = Template(source, name.trim())
   if value_list.is_sweep(list) { return run_sweep(template, value_list.parse(list), options) }
   value = value_list.parse_value(list)
@@ -126,11 +126,23 @@ fn complain(exit: Exit, message: Str) -> u8 {
   io.report(exit.code, "bias: {system.unquoted_line(message)}")
 }
 
+// cli would keep the last one, as it does for the other options.
+fn is_for_repeated() -> Bool {
+  var seen = 0
+  for argument in Env.args() {
+    if argument == "--" { break }
+    if argument == "--for" or argument.starts_with("--for=") { seen += 1 }
+  }
+
+  seen > 1
+}
+
 fn main() -> u8 {
   // Nothing is sampled.
   claim never uses Random
 
   options = cli.read<Options>("bias") catch e { return cli.report(e) }
+  if is_for_repeated() { return complain(:mistake, "--for can only be given once") }
   exit = run(options) catch e {
     return match e {
       Refusal(refused) => match refused.cause {

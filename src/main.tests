@@ -202,7 +202,11 @@ test "--for says which value or name is at fault" with scenarios {
 }
 
 test "--for is given once, with a name and a list" with scenarios {
-  (options, message) = each(("n=1 --for n=1", "only be given once"), ("n", "NAME="))
+  (options, message) = each(
+    ("n=1 --for n=1", "only be given once"),
+    ("n=1 --each --each --for=n=2", "only be given once"),
+    ("n", "NAME="),
+  )
   with_tool(() => {
     refused = run_command("- --for {options}", input: remainder)
     expect refused.exit_code == 2 and refused.stdout == "" and refused.stderr.contains(message)
