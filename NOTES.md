@@ -1,7 +1,7 @@
 # Notes
 
 ## Open questions
-None.
+- What should `--keep-going` say if some values are refused and all the others are uniform? The ticket doesn't say. Rule 8 forbids `uniform`, and no value was found to be `biased`. So the report is printed with the verdict `undecided`, and the exit is that of the lowest refused value, 2 or 3, as it is without the option.
 
 ## Rules that must always hold
 1. A recipe is called uniform only when every declared result has exactly the same weight, including those that never come out.
@@ -12,7 +12,9 @@ None.
 6. A recipe that can go wrong, even on one input, gets no verdict.
 7. In a sweep, each value's verdict and figures are exactly those of the recipe edited to that value and run alone.
 8. A sweep says `uniform` only when every listed value was counted and is uniform.
-9. No listed value is worse than the one named as worst.
+9. No counted value is worse than the one named as worst. Without `--keep-going`, that's every listed value.
+10. Each listed value belongs to exactly one of `uniform for`, `biased for` and `refused for`.
+11. A counted value's verdict and figures are the same, whatever was refused before it.
 
 ## Other rules
 - The limit on a count is in steps, and never in time, so a recipe gets the same answer on every machine.
@@ -34,3 +36,4 @@ None.
 - The recipe's syntax, NAME and every item of LIST are checked before the limit of 100,000 values.
 - A refusal for a value of `--for` begins with that value even if it's the only one. The rest is the message that the recipe would get alone.
 - A sweep gives its values as the longest runs of consecutive numbers, lowest first, with `...` for those after the sixth. Of the values that tie for worst it names the lowest, and `infinite` ties with itself.
+- With `--keep-going`, the messages for refused values are printed once every value has been tried, just before the report.
