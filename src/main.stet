@@ -8,7 +8,7 @@ import ./counter
 import ./number { Number }
 import ./odds
 import ./program { Program }
-import ./refusal { Refusal }
+import ./refusal { Cause, Refusal }
 import ./report
 import ./sweep { Job }
 import ./sweep_report
@@ -19,10 +19,11 @@ import ./value_list
 // numbers or short shuffles. Exits with 0 if it's uniform, 1 if it's biased, 2 for a mistake, and 3
 // if it's too large to count.
 data Options {
-  recipe: cli.FileOrDash,                  // the recipe's file, or - for standard input
-  each: Bool,                              // also list every result, or every value of a sweep
-  constant: (Text, Text)?,                 // give a constant these values, as in n=1..9,2**31
-  method: counter.Method?,                 // count in this way, whatever the size of the recipe
+  recipe: cli.FileOrDash,  // the recipe's file, or - for standard input
+  each: Bool,  // also list every result, or every value of a sweep
+  constant: (Text, Text)?,  // give a constant these values, as in n=1..9,2**31
+  keep_going: Bool,  // in a sweep, go on past refused values and report on the rest
+  method: counter.Method?,  // count in this way, whatever the size of the recipe
   max_steps: Size = budget.default_steps,  // refuse a recipe that takes more steps than this
 }
 
@@ -36,6 +37,11 @@ table Exit    | code: u8 {
   mistake     | 2
   too_large   | 3
   output_lost | 4
+}
+
+table exit_for(cause: Cause) -> Exit {
+  :mistake   => :mistake
+  :too_large => :too_large
 }
 
 const max_recipe_bytes = 1 << 20
@@ -98,10 +104,11 @@ fn run_once(program: Program, options: Options) -> Exit {
 fn run_sweep(take template: Template, values: [Number], options: Options) -> Exit {
   // It only exits with 0 if every value was counted, and is uniform.
   claim if succeeds {
-    any sweep_report.summary(swept, _, _) returned _ {
-      swept.rows.map(row => row.value) == values
-        and result
-          == if (every row in swept.rows { row.is_uniform }) { Exit.uniform } else { Exit.biased }
+    any sweep_report.summary(swept, _, _, _) returned _ {
+      all_counted = swept.rows.map(row => row.value) == values
+      (all_counted or options.keep_going)
+        and (result is :uniform) == (all_counted and every row in swept.rows { row.is_uniform })
+        and (result is :biased) == any row in swept.rows { not row.is_uniform }
     }
   }
 
@@ -109,21 +116,35 @@ fn run_sweep(take template: Template, values: [Number], options: Options) -> Exi
   claim before io.with_stdout(_) { Job.sweep returned _ }
   claim never uses Stdout except [io.with_stdout]
 
-  job = Job { template, method: options.method, budget: Budget(options.max_steps) }
+  job = Job {
+    template,
+    method: options.method,
+    budget: Budget(options.max_steps),
+    keeps_going: options.keep_going,
+  }
+
   swept = job.sweep(values, options.each)
+  for reason in swept.refusals.explained { warn("{reason}") }
   io.with_stdout(add => {
-    add(sweep_report.summary(swept, job.template.name, values))
+    add(sweep_report.summary(swept, job.template.name, values, job.keeps_going))
     if options.each {
       add("\n")
       for row in swept.kept { add(sweep_report.line(row)) }
     }
   })
 
-  if swept.is_uniform() { :uniform } else { :biased }
+  match swept.verdict() {
+    :uniform => :uniform
+    :biased => :biased
+    :undecided => exit_for(swept.refusals.all[0].cause)
+  }
 }
 
+fn warn(message: Str) { Log.line("bias: {system.unquoted_line(message)}") }
+
 fn complain(exit: Exit, message: Str) -> u8 {
-  io.report(exit.code, "bias: {system.unquoted_line(message)}")
+  warn(message)
+  exit.code
 }
 
 // cli would keep the last one, as it does for the other options.
@@ -145,10 +166,7 @@ fn main() -> u8 {
   if is_for_repeated() { return complain(:mistake, "--for can only be given once") }
   exit = run(options) catch e {
     return match e {
-      Refusal(refused) => match refused.cause {
-        :mistake => complain(:mistake, "{refused}")
-        :too_large => complain(:too_large, "{refused}")
-      }
+      Refusal(refused) => complain(exit_for(refused.cause), "{refused}")
       io.Error(reason) => complain(:output_lost, "the output is incomplete: {reason}")
     }
   }

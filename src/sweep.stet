@@ -4,7 +4,10 @@ import ./counter { Count, Method }
 import ./figure { Figure }
 import ./number { Number }
 import ./program { Program }
+import ./refusal { Cause, Refusal }
 import ./template { Template }
+
+const refusals_explained = 6
 
 // What was found for one value.
 pub data Row { value: Number, is_uniform: Bool, distance: Figure, ratio: Figure, bits: Figure }
@@ -43,12 +46,28 @@ proof fn Row.against_one_more(self, rows: [Row], next: Row, measure: Measure) {
   }
 }
 
+pub data Refused { value: Number, cause: Cause }
+
+// The values that a sweep went past. A message can be very long, so only the first few are kept.
+pub type Refusals {
+  pub readonly all: List<Refused> = [],
+  pub readonly explained: List<Refusal> = [],
+}
+
+fn Refusals.add(edit self, value: Number, take reason: Refusal) {
+  @all.push(Refused { value, cause: reason.cause })
+  if @explained.size < refusals_explained { @explained.push(reason) }
+}
+
+pub fn Refusals.values(self) -> List<Number> { @all.map(refused => refused.value) }
+
 // A row's figures can be very long, so `kept` only has the rows if they're going to be listed.
 pub type Sweep {
   pub readonly rows: ProofOnly<List<Row>>,
   pub readonly kept: List<Row>,
   pub readonly uniform: List<Number>,
   pub readonly biased: List<Number>,
+  pub readonly refusals: Refusals = Refusals {},
   pub readonly worst_distance: Row,
   pub readonly worst_ratio: Row,
   pub readonly most_bits: Row,
@@ -89,30 +108,52 @@ fn Sweep.add(edit self, row: Row, keeps_rows: Bool) {
   if row.bits.is_above(@most_bits.bits) { @most_bits = row }
 }
 
-pub fn Sweep.is_uniform(self) -> Bool {
-  claim result == every row in @rows { row.is_uniform }
+pub type Verdict = uniform | biased | undecided
 
-  @biased.is_empty()
+pub fn Sweep.verdict(self) -> Verdict {
+  claim (result is :biased) == any row in @rows { not row.is_uniform }
+  claim (result is :uniform) == (@refusals.all.is_empty() and every row in @rows { row.is_uniform })
+
+  if not @biased.is_empty() { return :biased }
+  if @refusals.all.is_empty() { :uniform } else { :undecided }
 }
 
 // What to count for a value, and how. Each value gets the whole budget.
-pub data Job { template: Template, method: Method?, budget: Budget }
+pub data Job { template: Template, method: Method?, budget: Budget, keeps_going: Bool }
 
-// Fails at the first value that's refused.
+// Fails with the first refusal: at once, or if it keeps going, only when no value was counted.
 pub fn Job.sweep(self, values: [Number], keeps_rows: Bool) -> Sweep uses nothing {
   require not values.is_empty()
 
-  // Every value has a row, in order, which is what counting it gave.
-  claim if succeeds { result.rows.map(row => row.value) == values }
+  // Unless some were refused, every value has a row, in order, which is what counting it gave.
+  claim if succeeds and not @keeps_going { result.refusals.all.is_empty() }
+  claim if succeeds and result.refusals.all.is_empty() {
+    result.rows.map(row => row.value) == values
+  }
+
   claim if succeeds {
     every row in result.rows { Job.row returned row }
   }
 
   claim if succeeds and keeps_rows { result.kept == result.rows }
 
-  var sweep = Sweep(@row(values[0]), keeps_rows)
-  for at in 1..values.size { sweep.add(@row(values[at]), keeps_rows) }
-  sweep
+  var counted: Sweep? = none, refusals = Refusals {}
+  for value in values {
+    row = @row(value) catch reason {
+      if not @keeps_going { fail reason }
+      refusals.add(value, reason)
+      continue
+    }
+
+    if edit counted is some(sweep) {
+      sweep.add(row, keeps_rows)
+    } else {
+      counted = Sweep(row, keeps_rows)
+    }
+  }
+
+  sweep = counted else fail refusals.explained[0]
+  Sweep { ..sweep, refusals }
 }
 
 fn Job.row(self, value: Number) -> Row {

@@ -15,11 +15,13 @@ fn Case.swept(self) -> Text {
     template: Template("const n = 1\n{@rest}", "n"),
     method: @method,
     budget: Budget(@steps),
+    keeps_going: false,
   }
 
   values = @values.map(value => Number(value))
   sweep = job.sweep(values, keeps_rows: true) catch e { return "{e.cause}: {e}" }
-  sweep_report.summary(sweep, "n", values) + sweep.kept.map(sweep_report.line).join("")
+  sweep_report.summary(sweep, "n", values, job.keeps_going)
+    + sweep.kept.map(sweep_report.line).join("")
 }
 
 fn Case.alone(self, value: Int) -> Text {

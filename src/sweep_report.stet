@@ -6,20 +6,19 @@ import ./sweep { Row, Sweep }
 
 const runs_shown = 6
 
-pub fn summary(sweep: Sweep, name: Str, values: [Number]) -> Text {
-  claim result.starts_with(
-    if (every row in sweep.rows { row.is_uniform }) {
-      "verdict        uniform\n"
-    } else {
-      "verdict        biased\n"
-    }
-  )
+pub fn summary(sweep: Sweep, name: Str, values: [Number], keeps_going: Bool) -> Text {
+  claim result.starts_with(match sweep.verdict() {
+    :uniform => "verdict        uniform\n"
+    :biased => "verdict        biased\n"
+    :undecided => "verdict        undecided\n"
+  })
 
+  refused = if keeps_going { "\nrefused for    {describe(sweep.refusals.values())}" } else { "" }
   """
-    verdict        {verdict(sweep.is_uniform())}
+    verdict        {sweep.verdict().name}
     {"values of {name}".pad_end(14)} {describe(values)}
     uniform for    {describe(sweep.uniform)}
-    biased for     {describe(sweep.biased)}
+    biased for     {describe(sweep.biased)}{refused}
     worst distance {worst(name, sweep.worst_distance, sweep.worst_distance.distance)}
     worst ratio    {worst(name, sweep.worst_ratio, sweep.worst_ratio.ratio)}
     most bits      {worst(name, sweep.most_bits, sweep.most_bits.bits)}

@@ -31,6 +31,7 @@ expect_text err 'over a megabyte'
 
 expect_exit 0 "$PROGRAM" --help
 expect_text out usage
+expect_text out --keep-going
 
 examples=$(dirname "$0")/../examples
 for name in fisher-yates java lemire; do
