@@ -129,7 +129,7 @@ fn run_sweep(take template: Template, values: [Number], options: Options) -> Exi
     add(sweep_report.summary(swept, job.template.name, values, job.keeps_going))
     if options.each {
       add("\n")
-      for row in swept.kept { add(sweep_report.line(row)) }
+      sweep_report.list_values(swept, add)
     }
   })
 

@@ -507,3 +507,51 @@ test "--keep-going changes nothing unless a sweep counts a value" with scenarios
       == run_command(command, input: source)
   })
 }
+
+test "--each lists a refused value in its place, with its cause" with scenarios {
+  source = """
+    const k = 3
+    shuffle k
+    for i from k - 1 down to 1 \{ swap i, bits(4) % (i + 1) }
+    """
+  stdout = """
+    verdict        biased
+    values of k    -1, 2 to 4, 300 (5 in all)
+    uniform for    2 (1 in all)
+    biased for     3 to 4 (2 in all)
+    refused for    -1, 300 (2 in all)
+    worst distance k = 3: 1/24 (about 0.0416667)
+    worst ratio    k = 3: 6/5 (1.2)
+    most bits      k = 4: 12
+
+    -1\tmistake\t-\t-\t-
+    2\tuniform\t0\t1\t4
+    3\tbiased\t1/24\t6/5\t8
+    4\tbiased\t1/24\t6/5\t12
+    300\ttoo large\t-\t-\t-
+
+    """
+  stderr = """
+    bias: k = -1: line 2: the number of items can't be -1
+    bias: k = 300: line 2: too large to count: the number of items is over 256
+
+    """
+  with_tool(() => {
+    expect run_command("- --for k=300,2..4,-1 --keep-going --each", input: source)
+      == CommandResult { exit_code: 1, stdout, stderr }
+  })
+}
+
+test "a value that uses up its steps leaves the next one all of its own" with scenarios {
+  source = "const n = 1; results 0 to 1; return bits(9 - n) % 2"
+  with_tool(() => {
+    swept = run_command(
+      "- --for n=1,8 --keep-going --each --method enumeration --max-steps 1000",
+      input: source,
+    )
+    expect swept.exit_code == 3
+    expect swept.stdout.ends_with("\n\n1\ttoo large\t-\t-\t-\n8\tuniform\t0\t1\t1\n")
+    expect swept.stderr
+      == "bias: n = 1: line 1: too large to count: it takes more than 1,000 steps\n"
+  })
+}

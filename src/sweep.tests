@@ -10,18 +10,19 @@ import ./sweep_report
 // `rest` is all of a recipe but its first constant, n.
 data Case { rest: Text, values: List<Int>, method: Method? = none, steps: Size = 20_000_000 }
 
-fn Case.swept(self) -> Text {
+fn Case.swept(self, keeps_going: Bool) -> Text {
   job = Job {
     template: Template("const n = 1\n{@rest}", "n"),
     method: @method,
     budget: Budget(@steps),
-    keeps_going: false,
+    keeps_going,
   }
 
   values = @values.map(value => Number(value))
   sweep = job.sweep(values, keeps_rows: true) catch e { return "{e.cause}: {e}" }
-  sweep_report.summary(sweep, "n", values, job.keeps_going)
-    + sweep.kept.map(sweep_report.line).join("")
+  var printed = sweep_report.summary(sweep, "n", values, keeps_going)
+  sweep_report.list_values(sweep, line => printed.add(line.utf8_lossy()))
+  printed + sweep.refusals.explained.map(reason => "{reason.cause}: {reason}").join("\n")
 }
 
 fn Case.alone(self, value: Int) -> Text {
@@ -77,10 +78,16 @@ fn runs(values: [Int]) -> Text {
   "{named.join(", ")} ({values.size} in all)"
 }
 
-fn Case.modeled(self) -> Text {
-  var reports = Map<Int, Text>(), listing = ""
+fn Case.modeled(self, keeps_going: Bool) -> Text {
+  var reports = Map<Int, Text>(), messages = Map<Int, Text>(), listing = ""
   for value in @values {
-    printed = @alone(value) catch e { return "{e.cause}: n = {value}: {e}" }
+    printed = @alone(value) catch e {
+      messages[value] = "{e.cause}: n = {value}: {e}"
+      if not keeps_going { return messages.values()[0] }
+      listing.add("{value}\t{e.cause.name.replace("_", " ")}\t-\t-\t-\n")
+      continue
+    }
+
     fields = ["verdict", "distance", "ratio", "expected bits"].map(
       label => "{field(printed, label).cut(' ').0}"
     )
@@ -88,23 +95,34 @@ fn Case.modeled(self) -> Text {
     reports[value] = printed
   }
 
+  if reports.is_empty() { return messages.values()[0] }
   uniform = reports.filter((_, printed) => field(printed, "verdict") == "uniform").keys()
+  biased = reports.keys().filter(value => not uniform.has(value))
+  verdict = if uniform == @values {
+    "uniform"
+  } else if biased.is_empty() {
+    "undecided"
+  } else {
+    "biased"
+  }
+
+  refused = if keeps_going { "refused for    {runs(messages.keys())}\n" } else { "" }
   """
-    verdict        {if uniform == @values { "uniform" } else { "biased" }}
+    verdict        {verdict}
     values of n    {runs(@values)}
     uniform for    {runs(uniform)}
-    biased for     {runs(@values.filter(value => not uniform.has(value)))}
-    worst distance {worst(reports, "distance")}
+    biased for     {runs(biased)}
+    {refused}worst distance {worst(reports, "distance")}
     worst ratio    {worst(reports, "ratio")}
     most bits      {worst(reports, "expected bits")}
-    {listing}
+    {listing}{messages.values().first_items(6).join("\n")}
     """
 }
 
 // Returns whether the sweep has a verdict.
-fn Case.check(self) -> Bool {
-  expected = @modeled()
-  expect @swept() == expected
+fn Case.check(self, keeps_going: Bool = false) -> Bool {
+  expected = @modeled(keeps_going)
+  expect @swept(keeps_going) == expected
   expected.starts_with("verdict")
 }
 
@@ -133,7 +151,7 @@ fn some_case(seed: Int) -> Case {
 
 test "a sweep of a helper agrees with its values run alone" (seed: Int) {
   set_time_limit(120s)
-  _ = some_case(seed).check()
+  for keeps_going in [false, true] { _ = some_case(seed).check(keeps_going) }
 }
 
 test "of some fixed sweeps, about half have a verdict" {
@@ -144,5 +162,20 @@ test "of some fixed sweeps, about half have a verdict" {
 test "a sweep of a made-up recipe agrees with its values run alone" (seed: Int) {
   set_time_limit(120s)
   rest = some_sketch(seed, :narrow).source(0, 31).replace("results 0 to 31", "results 0 to n")
-  _ = Case { rest, values: [15, 31, 32] }.check()
+  for keeps_going in [false, true] { _ = Case { rest, values: [15, 31, 32] }.check(keeps_going) }
+}
+
+test "every order of uniform, biased, wrong and too large values agrees with them run alone" {
+  kinds = each(0..256)  // Each value has two bits.
+  rest = """
+    const kind = {kinds} >> 2 * n & 3
+    results 0 to 1
+    if kind == 1 \{ return bits(n + 2) % 3 % 2 }
+    if kind == 2 \{ return bits(2) }
+    if kind == 3 \{ return bits(64) < bits(64) }
+    return bits(1)
+    """
+  has_counted_value = (kinds & 0b10_10_10_10) != 0b10_10_10_10
+  expect Case { rest, values: [0, 1, 2, 3], steps: 10_000 }.check(keeps_going: true)
+    == has_counted_value
 }

@@ -2,7 +2,7 @@
 import ./figure { Figure }
 import ./number { Number }
 import ./span { Span }
-import ./sweep { Row, Sweep }
+import ./sweep { Refused, Row, Sweep }
 
 const runs_shown = 6
 
@@ -26,8 +26,29 @@ pub fn summary(sweep: Sweep, name: Str, values: [Number], keeps_going: Bool) -> 
     """
 }
 
-// Returns the line that `--each` gives a value.
-pub fn line(row: Row) -> Text {
+// Gives the lines of `--each`, with the refused values in their places among the counted ones.
+pub fn list_values<E>(sweep: Sweep, add: fn([u8]) fails E) {
+  var refused = sweep.refusals.all[..]
+  for row in sweep.kept {
+    below = refused.partition_point(other => other.value.is_below(row.value))
+    for other in refused[..below] { add(refused_line(other)) }
+    refused = refused[below..]
+    add(line(row))
+  }
+
+  for other in refused { add(refused_line(other)) }
+}
+
+fn refused_line(refused: Refused) -> Text {
+  cause = match refused.cause {
+    :mistake => "mistake"
+    :too_large => "too large"
+  }
+
+  "{refused.value}\t{cause}\t-\t-\t-\n"
+}
+
+fn line(row: Row) -> Text {
   figures = "{row.distance.exact()}\t{row.ratio.exact()}\t{row.bits.exact()}"
   "{row.value}\t{verdict(row.is_uniform)}\t{figures}\n"
 }
