@@ -76,13 +76,18 @@ pub fn count_either_way(program: Program, budget: Budget) -> Count uses nothing 
 // Finds the same chances as `count_either_way`, for when it doesn't matter which method does. A
 // small recipe with a closed form is far quicker to count by intervals, so that's tried first, with
 // fewer steps than enumeration would take.
-pub fn count_quickly(program: Program, budget: Budget) -> Count uses nothing {
-  // A refusal is always the ordinary one, since the fault that's found can depend on the method.
-  claim if fails { count_either_way failed _ }
+pub fn count_quickly(program: Program, budget: Budget, needs_message: Bool = true) -> Count
+    uses nothing {
+  // A message is always the ordinary one, since the fault that's found can depend on the method.
+  claim if fails and needs_message { count_either_way failed _ }
+
+  // The short try never decides that a recipe is too large.
+  claim if fails Refusal { cause: :too_large, .. } { count_either_way failed _ }
 
   bits = bits_drawn(program)
   if bits > small_recipe_bits { return count_either_way(program, budget) }
-  count(program, :intervals, budget.at_most(trial_steps_per_input << bits)) catch _ {
+  count(program, :intervals, budget.at_most(trial_steps_per_input << bits)) catch e {
+    if e.cause is :mistake and not needs_message { fail e }
     count_either_way(program, budget)
   }
 }

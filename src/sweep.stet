@@ -54,9 +54,11 @@ pub type Refusals {
   pub readonly explained: List<Refusal> = [],
 }
 
+fn Refusals.needs_message(self) -> Bool { @explained.size < refusals_explained }
+
 fn Refusals.add(edit self, value: Number, take reason: Refusal) {
   @all.push(Refused { value, cause: reason.cause })
-  if @explained.size < refusals_explained { @explained.push(reason) }
+  if @needs_message() { @explained.push(reason) }
 }
 
 pub fn Refusals.values(self) -> List<Number> { @all.map(refused => refused.value) }
@@ -139,7 +141,7 @@ pub fn Job.sweep(self, values: [Number], keeps_rows: Bool) -> Sweep uses nothing
 
   var counted: Sweep? = none, refusals = Refusals {}
   for value in values {
-    row = @row(value) catch reason {
+    row = @row(value, refusals.needs_message()) catch reason {
       if not @keeps_going { fail reason }
       refusals.add(value, reason)
       continue
@@ -156,9 +158,9 @@ pub fn Job.sweep(self, values: [Number], keeps_rows: Bool) -> Sweep uses nothing
   Sweep { ..sweep, refusals }
 }
 
-fn Job.row(self, value: Number) -> Row {
+fn Job.row(self, value: Number, needs_message: Bool) -> Row {
   claim if succeeds { result.value == value }
-  claim before Job.count(_, compiled) {
+  claim before Job.count(_, compiled, _) {
     last Template.compile(_, value) returned edited and identical(edited, compiled)
   }
 
@@ -171,7 +173,10 @@ fn Job.row(self, value: Number) -> Row {
       and result.bits == :finite(count.expected_bits)
   }
 
-  count = @count(@template.compile(value)) catch e { fail e.about(@template.describe(value)) }
+  count = @count(@template.compile(value), needs_message) catch e {
+    fail e.about(@template.describe(value))
+  }
+
   Row {
     value,
     is_uniform: count.odds.is_uniform(),
@@ -181,7 +186,7 @@ fn Job.row(self, value: Number) -> Row {
   }
 }
 
-fn Job.count(self, program: Program) -> Count {
+fn Job.count(self, program: Program, needs_message: Bool) -> Count {
   if @method is some(method) { return counter.count(program, method, @budget) }
-  counter.count_quickly(program, @budget)
+  counter.count_quickly(program, @budget, needs_message)
 }

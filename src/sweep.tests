@@ -179,3 +179,24 @@ test "every order of uniform, biased, wrong and too large values agrees with the
   expect Case { rest, values: [0, 1, 2, 3], steps: 10_000 }.check(keeps_going: true)
     == has_counted_value
 }
+
+test "values after the sixth refusal get the same causes and figures as they do alone" {
+  set_time_limit(120s)
+  rest = "const w = 9; results 0 to n - 1\n{helpers[each(0..helpers.size)]}"
+  values = List.filled_by(24, at => at - 6)
+  _ = Case { rest, values, steps: each(500, 5_000, 20_000_000) }.check(keeps_going: true)
+}
+
+test "all six messages are the ordinary ones, though intervals would find another fault" {
+  rest = """
+    results 0 to 0; x = bits(12)
+    if n == 8 \{ return 0 }
+    if x % 2 == 0 and x > 50 \{ return 2 }
+    if x % 2 \{ return 1 }
+    return 0
+    """
+  case = Case { rest, values: [1, 2, 3, 4, 5, 6, 7, 8] }
+  expect case.check(keeps_going: true)
+  expect case.swept(keeps_going: true)
+    != Case { ..case, method: :intervals }.swept(keeps_going: true)
+}

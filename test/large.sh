@@ -56,3 +56,12 @@ done
 
 # The threshold less 1 is only a product's low half if the bound is odd.
 check_sweep 32 1..100000 1 'biased for     3, 5, 7, 9, 11, 13, ... (49999 in all)'
+
+# A helper that rounds goes wrong for every bound up to 2 ** 15. Of these 100,000 values, those
+# whose messages aren't printed mustn't each be enumerated.
+code=0
+echo 'const n = 6; results 0 to n - 1; return (bits(16) * n + 2 ** 15) >> 16' |
+  (ulimit -t 60; "$PROGRAM" - --for n=-34463..65536 --keep-going --each) > out 2> err || code=$?
+[ "$code" = 1 ] && [ "$(wc -l < out)" -eq 100009 ] && [ "$(wc -l < err)" -eq 6 ] &&
+  grep -qxF 'refused for    -34463 to 32768 (67232 in all)' out ||
+  { echo "--keep-going exited with $code, and printed:"; head out err; exit 1; }
