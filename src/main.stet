@@ -112,6 +112,12 @@ fn run_sweep(take template: Template, values: [Number], options: Options) -> Exi
     }
   }
 
+  // Each value is in just one of the lists that are reported.
+  claim before sweep_report.summary(swept, _, listed, _) {
+    listed == values
+      and is_permutation(swept.uniform + swept.biased + swept.refusals.values(), values)
+  }
+
   // Nothing is printed until the whole sweep has been finished.
   claim before io.with_stdout(_) { Job.sweep returned _ }
   claim never uses Stdout except [io.with_stdout]

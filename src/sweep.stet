@@ -6,6 +6,7 @@ import ./number { Number }
 import ./program { Program }
 import ./refusal { Cause, Refusal }
 import ./template { Template }
+import ./value_list { is_rising }
 
 const refusals_explained = 6
 
@@ -53,12 +54,13 @@ pub type Refusals {
   pub readonly all: List<Refused> = [],
   pub readonly explained: List<Refusal> = [],
 }
+  claim @explained.size == min(@all.size, 6)
 
 fn Refusals.needs_message(self) -> Bool { @explained.size < refusals_explained }
 
-fn Refusals.add(edit self, value: Number, take reason: Refusal) {
-  @all.push(Refused { value, cause: reason.cause })
+fn Refusals.add(edit self, value: Number, reason: Refusal) {
   if @needs_message() { @explained.push(reason) }
+  @all.push(Refused { value, cause: reason.cause })
 }
 
 pub fn Refusals.values(self) -> List<Number> { @all.map(refused => refused.value) }
@@ -80,6 +82,10 @@ pub type Sweep {
   claim @worst_ratio.is_worst_of(@rows, :ratio)
   claim @most_bits.is_worst_of(@rows, :bits)
 
+spec fn Sweep.times_counted(self, value: Number) -> Int {
+  @uniform.count_of(value) + @biased.count_of(value)
+}
+
 fn Sweep.new(first: Row, keeps_rows: Bool) -> Sweep {
   claim result.rows == [first]
   claim if keeps_rows { result.kept == [first] }
@@ -97,6 +103,10 @@ fn Sweep.new(first: Row, keeps_rows: Bool) -> Sweep {
 
 fn Sweep.add(edit self, row: Row, keeps_rows: Bool) {
   claim @rows == old @rows + [row]
+  claim every n: Number {
+    @times_counted(n) == (old self).times_counted(n) + [row.value].count_of(n)
+  }
+
   claim if keeps_rows { @kept == old @kept + [row] }
 
   proof @worst_distance.against_one_more(@rows, row, :distance)
@@ -139,8 +149,44 @@ pub fn Job.sweep(self, values: [Number], keeps_rows: Bool) -> Sweep uses nothing
 
   claim if succeeds and keeps_rows { result.kept == result.rows }
 
+  // The rows stay in order around any refusals, so the first of a tie is the lowest.
+  claim if succeeds and is_rising(values) { is_rising(result.rows.map(row => row.value)) }
+
+  // The three lists share out the values, so none is lost or in two of them.
+  claim if succeeds {
+    is_permutation(result.uniform + result.biased + result.refusals.values(), values)
+  }
+
+  // A value is only called refused if it was, and for that cause.
+  claim if succeeds {
+    every refused in result.refusals.all {
+      any Job.row(_, tried, _) failed reason {
+        tried == refused.value and reason.cause == refused.cause
+      }
+    }
+  }
+
+  // If it keeps going, no refusal costs the report on a value that was counted.
+  claim if fails and @keeps_going {
+    Job.row.calls.size == values.size and Job.row never returned _
+  }
+
   var counted: Sweep? = none, refusals = Refusals {}
-  for value in values {
+  for at, value in values {
+    invariant if counted is some(sweep) {
+      (every n: Number {
+        sweep.times_counted(n) + refusals.values().count_of(n) == values[..at].count_of(n)
+      }) and if refusals.all.is_empty() { sweep.rows.map(row => row.value) == values[..at] }
+    } else {
+      refusals.values() == values[..at]
+    }
+
+    invariant if is_rising(values) and counted is some(sweep) {
+      at > 0
+        and is_rising(sweep.rows.map(row => row.value))
+        and every row in sweep.rows { row.value.value() <= values[at - 1].value() }
+    }
+
     row = @row(value, refusals.needs_message()) catch reason {
       if not @keeps_going { fail reason }
       refusals.add(value, reason)
