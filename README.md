@@ -23,6 +23,7 @@ A result's weight is the number of inputs behind it, out of the total. An uncapp
 |-|-|
 | `--each` | Also lists every result with its weight, or in a sweep, every value with its figures. |
 | `--for NAME=LIST` | Counts the recipe for each of these values of a constant. |
+| `--keep-going` | In a sweep, goes on past each value that's refused, and reports on the rest. |
 | `--method enumeration`, `--method intervals` | Counts in just that way, as a cross-check. |
 | `--max-steps N` | Sets how much work a count may take. The default is 500000000. A method that uses them all takes about ten seconds and up to a gigabyte, and the worst that are known take 25 seconds or 1.3 GB. |
 
@@ -47,9 +48,38 @@ A helper can be uniform for one bound and biased for the next. `--for NAME=LIST`
 - A LIST with no comma and no `..` gives the ordinary report for that value.
 - `--each` adds a line for each value, with tabs between its value, verdict, distance, ratio and expected bits. Those figures are held in memory until the sweep ends, on top of what a count takes.
 - `--method` applies to every value, and each gets the whole of `--max-steps`.
-- The run ends at the lowest value for which the recipe goes wrong or is too large, and prints only a message such as `bias: n = 3: line 1: ...`.
+- Without `--keep-going`, the run ends at the lowest value for which the recipe goes wrong or is too large, and prints only a message such as `bias: n = 3: line 1: ...`.
 
 Lemire's method takes a few seconds for the bounds 1 to 65,536, with draws of 16, 32 or 64 bits.
+
+### Going on past a refused bound
+With `--keep-going`, a sweep goes on past each value for which the recipe goes wrong or is too large:
+
+    $ echo 'const n = 6; results 0 to n - 1; return (bits(8) * n + 128) >> 8' |
+        tmp/bias - --for n=127..256 --keep-going
+    bias: n = 127: line 1: this can return 127, but the results are 0 to 126
+    bias: n = 128: line 1: this can return 128, but the results are 0 to 127
+    verdict        biased
+    values of n    127 to 256 (130 in all)
+    uniform for    256 (1 in all)
+    biased for     129 to 255 (127 in all)
+    refused for    127 to 128 (2 in all)
+    worst distance n = 181: 3975/23168 (about 0.171573)
+    worst ratio    n = 129: 2
+    most bits      n = 129: 8
+
+| The verdict is | If | Exit |
+|-|-|-|
+| `uniform` | every listed value was counted, and is uniform | 0 |
+| `biased` | any value is biased | 1 |
+| `undecided` | some values were refused, and the rest are uniform | 2 if the lowest refused value is a mistake, or 3 if it's too large |
+
+- `refused for` says `none` if nothing was refused. The last three rows go by the values that were counted.
+- Standard error gets the message for each of the lowest six refused values, and nothing for the rest.
+- With `--each`, a refused value's line has the value, `mistake` or `too large`, and `-` for each of the three figures.
+- If every value is refused, the run ends as it does without the option.
+- Text that can't be parsed, a wrong NAME or LIST, and more than 100,000 values still end the run at once. The option changes nothing in a run that isn't a sweep.
+- Each value that's too large may use all of its steps first, so lower `--max-steps` if there could be many.
 
 ## Recipes
 This is examples/capped.recipe, and examples/ has more, such as Lemire's method and the Fisher-Yates shuffle.
@@ -89,7 +119,7 @@ In an expression, `bits(K)` draws K fresh bits, as a number below `2 ** K`. Numb
 - **A recipe that goes wrong on any input gets no verdict.** That covers an undeclared result, a position that doesn't exist, dividing by zero, `/` or `%` with a negative number, and a loop that can never accept.
 
 ## What it can count
-A recipe that draws up to 16 bits is enumerated. Wider ones are counted by interval arithmetic, which handles sums, comparisons, joining draws into a wider one, and multiplying, dividing, shifting, masking or taking a remainder by a constant. So `bits(64) * n >> 64` takes no time, even if n has 19 digits. If the first method is refused, the other is tried, with the same number of steps again. A sweep first gives a small recipe a short try by intervals, and counts it in the ordinary way if that's refused.
+A recipe that draws up to 16 bits is enumerated. Wider ones are counted by interval arithmetic, which handles sums, comparisons, joining draws into a wider one, and multiplying, dividing, shifting, masking or taking a remainder by a constant. So `bits(64) * n >> 64` takes no time, even if n has 19 digits. If the first method is refused, the other is tried, with the same number of steps again. A sweep first gives a small recipe a short try by intervals, and counts it in the ordinary way if that's refused, unless the try found a mistake whose message won't be printed.
 
 Anything else is split into cases, such as `x * x`, `x xor x >> 7`, or a second division of a product, as in `u64(x * k) % n` or `(x * k >> 64) / n`. So is a sum or a comparison of two wide draws, as in `u32(bits(32) + bits(32))` or `bits(64) < bits(64)`, and a mask with gaps, as in `x & 0x5555_5555`. The default budget covers a short recipe of that kind with about 24 bits, about a million separate results, or a shuffle of 9 items.
 
@@ -109,8 +139,10 @@ Of the report, given the weights that were counted:
 Of a sweep, given LIST's items and each value's count:
 - Its values are just those of the items, once each and in rising order.
 - A value's verdict, distance, ratio and expected bits are those that the ordinary report would give for its count.
-- It says `uniform` exactly when every value is uniform, and the exit is chosen by the same verdict. Nothing is reported until every value has been counted.
-- No value has a greater distance, ratio or expected bits than the one that's chosen as worst, which is the first of any that tie. Writing the rows below the verdict, and the lines of `--each`, is only tested.
+- Each value is in exactly one of the lists behind `uniform for`, `biased for` and `refused for`. It's only in the last with `--keep-going`, and if it really was refused.
+- It says `uniform` exactly when every value was counted and is uniform, and `biased` exactly when a counted value is biased. The exits for those two are chosen by the same verdict. The choice between 2 and 3 for `undecided` is only tested.
+- Nothing is reported until every value has been counted, or with `--keep-going`, counted or refused. With that option, a refusal only ends the sweep if every value was tried and none was counted.
+- No counted value has a greater distance, ratio or expected bits than the one that's chosen as worst, which is the first of any that tie. Writing the rows below the verdict, the lines of `--each` and the messages for refused values is only tested.
 
 Of the counting:
 - When an operation goes through on a set of inputs, however wide, no input of the set makes it go wrong, and its formula gives the right number at every one. That covers all the arithmetic, comparisons, shifts and masks, in both methods. It leaves out `&`, `|` and `xor` of two plain numbers when one doesn't fit in a signed 64 bits, which are only tested.
@@ -127,7 +159,7 @@ Before anything is printed, the program checks that the sets of results are in o
 - Parsing and compiling, including `and`, `or`, and the check that attempts are independent.
 - Giving each operation its operands, splitting and merging sets of inputs, counting the inputs behind each result of a formula, adding those up, and the use of the loop factors.
 - The expected bits.
-- Reading LIST's items, and that a value's count in a sweep has the same chances as the edited recipe has alone, though it may be counted by the other method.
+- Reading LIST's items, and that a value's count in a sweep has the same chances as the edited recipe has alone, though it may be counted by the other method or follow a refused value. Also that a refused value has the same cause as it has alone.
 - That every fault, and running out of steps, ends in a refusal.
 - That the steps bound the time and the memory. src/budget.tests allows four times the work of a plain count, and twice the memory that's given above.
 
@@ -136,5 +168,5 @@ Before anything is printed, the program checks that the sets of results are in o
 | model.tests | running a generated one-loop recipe on every string of up to 10 bits. |
 | notation.tests | an interpreter, on generated recipes with branches, `for`, casts, draws in conditions, shuffles, and nested and successive loops. Some have draws of 32 to 256 bits that are reduced at once to a small number. Some carry values between attempts, and have to be refused or counted rightly. |
 | techniques.tests | a formula for each of seven common helpers, on draws of 32 to 256 bits and bounds of up to that size, with right and wrong thresholds, capped or not. It checks the expected bits, and the chances of all results up to 30 or else of chosen ones. |
-| sweep.tests | editing a recipe's text for each value, running it alone and reading its report. It compares the whole output or refusal, with each method and with small budgets. |
+| sweep.tests | editing a recipe's text for each value, running it alone and reading its report. It compares the whole output or refusal, with each method, with small budgets, and with and without `--keep-going`. |
 | wide.tests | answers that were worked out in other ways. |
