@@ -157,6 +157,8 @@ pub fn Job.sweep(self, values: [Number], keeps_rows: Bool) -> Sweep uses nothing
     is_permutation(result.uniform + result.biased + result.refusals.values(), values)
   }
 
+  claim if succeeds { result.rows.size + result.refusals.all.size == values.size }
+
   // A value is only called refused if it was, and for that cause.
   claim if succeeds {
     every refused in result.refusals.all {
@@ -173,6 +175,7 @@ pub fn Job.sweep(self, values: [Number], keeps_rows: Bool) -> Sweep uses nothing
 
   var counted: Sweep? = none, refusals = Refusals {}
   for at, value in values {
+    invariant refusals.all.size + (if counted is some(sweep) { sweep.rows.size } else { 0 }) == at
     invariant if counted is some(sweep) {
       (every n: Number {
         sweep.times_counted(n) + refusals.values().count_of(n) == values[..at].count_of(n)
