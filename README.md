@@ -127,39 +127,43 @@ Anything else is split into cases, such as `x * x`, `x xor x >> 7`, or a second 
 A recipe is compiled, its inputs are split into sets on which each operation has one formula, the sets are added up into weights, and the weights are reported. The formulas and the report are proved. The steps around them are tested, so a verdict isn't proved from end to end. No proof says that a recipe will be counted and not refused, or that nothing panics.
 
 ### Proved
-Of the report, given the weights that were counted:
+Of the report, given the declared results and the weights that were counted:
 - It says `uniform` exactly when every declared result has the same weight, including those that never come out. Each result then has exactly its share of the total.
-- The rows for most and least likely have the highest and the lowest weight. They name the lowest six results that have it, and say how many more do, unless all tie. That's proved down to the digits for numbers. Turning a shuffle's result into its order is only tested.
+- The rows for most and least likely have the highest and the lowest weight. They name the lowest six results that have it, and say how many more do, unless all tie.
 - The distance is half the sum of the differences between each result's chance and its fair share.
 - The ratio is the highest weight divided by the lowest, and is `infinite` exactly when the lowest is 0.
 - Each printed fraction equals the number that was worked out, and is in lowest terms. The decimal after it is only tested.
-- `--each` makes one line for each declared result, in order, with that result's weight. That the search found the result's own set is checked on every line.
-- Nothing is reported until a count has finished, and the exit is chosen by the same verdict. Writing the text out, and the numbers of the exit codes, are only tested.
+- `--each` makes one line for each declared result, in order, with that result's weight.
+- Nothing is reported until a count has finished, and the exit is chosen by the same verdict.
 
 Of a sweep, given LIST's items and each value's count:
 - Its values are just those of the items, once each and in rising order.
 - A value's verdict, distance, ratio and expected bits are those that the ordinary report would give for its count.
-- Each value is in exactly one of the lists behind `uniform for`, `biased for` and `refused for`. It's only in the last with `--keep-going`, and if it really was refused.
-- It says `uniform` exactly when every value was counted and is uniform, and `biased` exactly when a counted value is biased. The exits for those two are chosen by the same verdict. The choice between 2 and 3 for `undecided` is only tested.
+- Each value is classed as exactly one of uniform, biased and refused. It's only classed as refused with `--keep-going`, and if it really was refused.
+- It says `uniform` exactly when every value was counted and is uniform, and `biased` exactly when a counted value is biased. The exits for those two are chosen by the same verdict.
 - Nothing is reported until every value has been counted, or with `--keep-going`, counted or refused. With that option, a refusal only ends the sweep if every value was tried and none was counted.
-- No counted value has a greater distance, ratio or expected bits than the one that's chosen as worst, which is the first of any that tie. Writing the rows below the verdict, the lines of `--each` and the messages for refused values is only tested.
+- No counted value has a greater distance, ratio or expected bits than the one that's chosen as worst, which is the lowest of any that tie.
 
 Of the counting:
-- When an operation goes through on a set of inputs, however wide, no input of the set makes it go wrong, and its formula gives the right number at every one. That covers all the arithmetic, comparisons, shifts and masks, in both methods. It leaves out `&`, `|` and `xor` of two plain numbers when one doesn't fit in a signed 64 bits, which are only tested.
-- Given how many inputs one attempt rejects, the factors for a whole capped or uncapped loop are right. They lose no input, and a fallback that can be reached never gets a factor of 0.
-- The closed forms that size and search a periodic set of wide inputs or results agree with trying its numbers one by one.
+- When an operator gives an answer for a set of inputs, however wide, the answer is right for every one of them, and none of them makes it go wrong, as by dividing by zero. That covers arithmetic, comparisons, shifts and masks, in both methods, with the exception below.
+- Where both sides are known numbers, as in a constant or in enumeration, `&`, `|` and `xor` are only tested if a side doesn't fit in a signed 64 bits. So are `u64` and `u128` of any known number.
+- Given how many inputs one attempt rejects, the formula for a whole loop's odds is right, capped or not. It loses no input, and gives some weight to any fallback that can be reached.
+- For a repeating set, such as every x with `x * 6 % 256 < 4`, the shortcuts that count its members and find the next one agree with trying every number.
 - Adding, subtracting, multiplying, dividing and comparing big numbers is exact.
-- In an ordinary count, a mistake that the first method finds isn't overruled by the second.
+- In an ordinary count, if the first method finds a mistake, the second can't give the recipe a verdict.
 - The program uses no random numbers, and the counting can't read the clock.
 
 ### Checked on every run
-Before anything is printed, the program checks that the sets of results are in order and apart, hold only declared results and are large enough to hold them all, and that their weights add up to the total. It's proved that every declared result is then in exactly one set. A failed check stops the program, with no verdict.
+Before anything is printed, the program checks that the sets of results are in order and apart, hold only declared results and are large enough to hold them all, and that their weights add up to the total. It's proved that every declared result is then in exactly one set. A failed check stops the program, with no verdict. As it prints, `--each` also checks that each result's weight comes from its own set.
 
 ### Only tested
+- Reading the command line, and passing each option on, such as `--each` and `--keep-going`.
 - Parsing and compiling, including `and`, `or`, and the check that attempts are independent.
-- Giving each operation its operands, splitting and merging sets of inputs, counting the inputs behind each result of a formula, adding those up, and the use of the loop factors.
+- Working out the declared results from `results` or `shuffle`. The proofs and the checks above take those as given. They also treat a shuffle's orders as numbers, so numbering an order and printing it are only tested.
+- Giving each operation its operands, splitting and merging sets of inputs, counting the inputs behind each result of a formula, adding those up, and applying the formula for a loop.
 - The expected bits.
 - Reading LIST's items, and that a value's count in a sweep has the same chances as the edited recipe has alone, though it may be counted by the other method or follow a refused value. Also that a refused value has the same cause as it has alone.
+- Writing the text out, and the numbers of the exit codes, including the choice of 2 or 3 for `undecided`. In a sweep, also the text of the rows below the verdict, the lines of `--each` and the messages for refused values.
 - That every fault, and running out of steps, ends in a refusal.
 - That the steps bound the time and the memory. src/budget.tests allows four times the work of a plain count, and twice the memory that's given above.
 
