@@ -1,3 +1,5 @@
+import ./refusal { Refusal }
+
 fn parsed(source: Str) -> Expression {
   var input = Tokens(source)
   expression = parse_expression(edit input)
@@ -19,6 +21,59 @@ test "operators bind as they do in Python" {
   expect parsed("2 ** 3 ** 2 % n") == parsed("(2 ** (3 ** 2)) % n")
   expect parsed("-a ** 2 * b") == parsed("(0 - (a ** 2)) * b")
   expect parsed("not a < b and c or d") == parsed("(((a < b) == 0) and c) or d")
+}
+
+// The binary operators of two languages, from the loosest to the tightest. C has no `**`.
+const python_levels: List<Text> = [
+  "or", "and", "< <= > >= == !=", "|", "xor", "&", "<< >>", "+ -", "* / %", "**",
+]
+
+const c_levels: List<Text> = [
+  "or", "and", "|", "xor", "&", "== !=", "< <= > >=", "<< >>", "+ -", "* / %", "**",
+]
+
+// Writes out all the parentheses that a language would read into operands and their operators.
+fn grouped(words: [Text], levels: [Text]) -> Text {
+  for level in levels {
+    found = if level == "**" {
+      words.find("**")
+    } else {
+      words.find_last_where(word => level.words().has(word))
+    }
+
+    at = found else continue
+    return "({grouped(words[..at], levels)} {words[at]} {grouped(words[at + 1..], levels)})"
+  }
+
+  words[0]
+}
+
+// Python reads `a < b < c` as two comparisons of b, and C doesn't.
+fn has_chain(words: [Text]) -> Bool {
+  words
+    .split_where(word => word is "and" | "or")
+    .any(part => part.count(word => python_levels[2].words().has(word)) > 1)
+}
+
+test "an expression is refused unless C and Python read it alike, and then it's read as they do" {
+  symbols = Operator.all.map(operator => copy operator.symbol) + ["and", "or"]
+  operand = each("b", "~b", "(b | 1)", "(b < 1)", "u8(b & 1)")
+  place = each("_", "(_) + 1", "not (_)", "0 and bits(_)")
+  for first in symbols {
+    for second in symbols {
+      for third in symbols {
+        words: List<Text> = ["a", first, operand, second, "c", third, operand]
+        (source, reading) = (place.replace("_", words.join(" ")), grouped(words, python_levels))
+        if has_chain(words) {
+          expect parsed(source) fails Refusal { cause: :mistake, .. }
+        } else if reading != grouped(words, c_levels) {
+          expect complaint(source).contains("add parentheses")
+        } else {
+          expect parsed(source) == parsed(place.replace("_", reading))
+        }
+      }
+    }
+  }
 }
 
 test "numbers can be written in three bases" {
