@@ -15,6 +15,7 @@
 9. No counted value is worse than the one named as worst. Without `--keep-going`, that's every listed value.
 10. Each listed value belongs to exactly one of `uniform for`, `biased for` and `refused for`.
 11. A counted value's verdict and figures are the same, whatever was refused before it.
+12. No recipe gets a verdict if it needs parentheses to show whether a comparison or `&`, `|` or `xor` goes first.
 
 ## Other rules
 - The limit on a count is in steps, and never in time, so a recipe gets the same answer on every machine.

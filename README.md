@@ -114,6 +114,8 @@ A recipe starts with any constants, and then says what its results should be. A 
 
 In an expression, `bits(K)` draws K fresh bits, as a number below `2 ** K`. Numbers can be written as `255`, `0xff` or `0b1111_1111`. The operators are, from the tightest to the loosest, as in Python: `**`; unary `-` and `~`; `* / %`; `+ -`; `<< >>`; `&`; `xor`; `|`; comparisons; `not`; `and`; `or`. `/` rounds down, and `bit_length(E)` gives the length of a constant.
 
+- **A comparison needs parentheses around any `&`, `|` or `xor` on either side.** Python reads `x & 3 == 3` as `(x & 3) == 3`, and C reads it as `x & (3 == 3)`, so write the one that the real code does. Without them the text can't be parsed, even in a part that's skipped or in a LIST. `u8(x | 4) > 6`, `x & 1 and x > 2` and `x >> 1 == 2` need no more.
+- **`not` binds more loosely than C's `!`,** and nothing warns of that. `not x & 1` is `not (x & 1)`, and `not x == 2` is `not (x == 2)`. Write C's `!x & 1` as `(not x) & 1`.
 - **Numbers never wrap.** Where the real code overflows, say so with `u8(E)`, `u16`, `u32`, `u64` or `u128`, which keep the low bits. C's unsigned `-n % n` is `u32(-n) % n`.
 - **Attempts are independent.** One that may be rejected can't swap items, or leave a value for the next to read.
 - **A recipe that goes wrong on any input gets no verdict.** That covers an undeclared result, a position that doesn't exist, dividing by zero, `/` or `%` with a negative number, and a loop that can never accept.
@@ -173,4 +175,5 @@ Before anything is printed, the program checks that the sets of results are in o
 | notation.tests | an interpreter, on generated recipes with branches, `for`, casts, draws in conditions, shuffles, and nested and successive loops. Some have draws of 32 to 256 bits that are reduced at once to a small number. Some carry values between attempts, and have to be refused or counted rightly. |
 | techniques.tests | a formula for each of seven common helpers, on draws of 32 to 256 bits and bounds of up to that size, with right and wrong thresholds, capped or not. It checks the expected bits, and the chances of all results up to 30 or else of chosen ones. |
 | sweep.tests | editing a recipe's text for each value, running it alone and reading its report. It compares the whole output or refusal, with each method, with small budgets, and with and without `--keep-going`. |
+| expression.tests | the way that C and Python each group every row of three operators. A row has to be refused unless they agree. |
 | wide.tests | answers that were worked out in other ways. |

@@ -1,6 +1,7 @@
 // Parses the expressions of a recipe.
 import ./number { Number, power_of_two, zero }
 import ./operators { Operator, comparison_precedence }
+import ./refusal { Refusal }
 import ./tokens { Tokens }
 
 pub type Expression =
@@ -69,12 +70,31 @@ fn parse_negation(edit input: Tokens) -> Expression {
     return :binary(:equal, parse_negation(edit input), :literal(zero))
   }
 
-  left = parse_operators(edit input, comparison_precedence + 1)
-  comparison = next_operator(input) else return left
+  parse_comparison(edit input)
+}
+
+// Parses a comparison, or an expression that has none. Python does `&`, `|` and `xor` before a
+// comparison and C does them after it, so neither side may have one outside parentheses.
+fn parse_comparison(edit input: Tokens) -> Expression {
+  side_precedence = Operator.bit_and.precedence + 1
+  left = parse_operators(edit input, side_precedence)
+  first = next_operator(input) else return left
+  if first.precedence != comparison_precedence {
+    whole = parse_operators_after(edit input, left, comparison_precedence + 1)
+    if next_operator(input) is some(comparison) { fail needs_parentheses(input, first, comparison) }
+    return whole
+  }
+
   input.skip()
-  right = parse_operators(edit input, comparison_precedence + 1)
-  if next_operator(input) is not none { fail input.mistake("join two comparisons with `and`") }
-  :binary(comparison, left, right)
+  right = parse_operators(edit input, side_precedence)
+  next = next_operator(input) else return :binary(first, left, right)
+  if next.precedence != comparison_precedence { fail needs_parentheses(input, next, first) }
+  fail input.mistake("join two comparisons with `and`")
+}
+
+fn needs_parentheses(input: Tokens, on_bits: Operator, comparison: Operator) -> Refusal {
+  question = "whether `{on_bits.symbol}` or `{comparison.symbol}` goes first"
+  input.mistake("languages differ on {question}, so add parentheses to say which")
 }
 
 fn next_operator(input: Tokens) -> Operator? {
@@ -85,7 +105,12 @@ fn next_operator(input: Tokens) -> Operator? {
 fn parse_operators(edit input: Tokens, precedence: Int) -> Expression {
   max_depth 200
 
-  var left = parse_operand(edit input)
+  first = parse_operand(edit input)
+  parse_operators_after(edit input, first, precedence)
+}
+
+// Does the same, once the first operand has been parsed.
+fn parse_operators_after(edit input: Tokens, take left: Expression, precedence: Int) -> Expression {
   while next_operator(input) is some(operator) and operator.precedence >= precedence {
     input.skip()
 

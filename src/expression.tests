@@ -1,5 +1,3 @@
-import ./refusal { Refusal }
-
 fn parsed(source: Str) -> Expression {
   var input = Tokens(source)
   expression = parse_expression(edit input)
@@ -17,7 +15,8 @@ test "operators bind as they do in Python" {
   expect parsed("x * n >> 32") == parsed("(x * n) >> 32")
   expect parsed("a << 2 + 1") == parsed("a << (2 + 1)")
   expect parsed("a | b xor c & d") == parsed("a | (b xor (c & d))")
-  expect parsed("x & 7 == 3") == parsed("(x & 7) == 3")
+  expect parsed("x >> 1 == 3") == parsed("(x >> 1) == 3")
+  expect parsed("not x & 1") == parsed("(x & 1) == 0")
   expect parsed("2 ** 3 ** 2 % n") == parsed("(2 ** (3 ** 2)) % n")
   expect parsed("-a ** 2 * b") == parsed("(0 - (a ** 2)) * b")
   expect parsed("not a < b and c or d") == parsed("(((a < b) == 0) and c) or d")

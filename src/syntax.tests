@@ -72,7 +72,8 @@ pub fn Formula.text(self, level: Int = 0) -> Text {
     :binary(symbol, left, right) => {
       own = level_of(symbol)
       groups_left = symbol != "**" and own != level_of("<")
-      (own, "{left.text(own + Int(not groups_left))} {symbol} {right.text(own + 1)}")
+      tighter = if own == level_of("<") { level_of("&") + 1 } else { own + 1 }
+      (own, "{left.text(if groups_left { own } else { tighter })} {symbol} {right.text(tighter)}")
     }
   }
 
@@ -114,6 +115,8 @@ test "a formula has just the parentheses that it needs" {
   sum = Formula.binary("+", :name("x"), :draw(2))
   expect Formula.binary("-", sum, sum).text() == "x + bits(2) - (x + bits(2))"
   expect Formula.binary("**", literal(-2), literal(2)).text() == "(-2) ** 2"
+  masked = Formula.binary("&", sum, literal(3))
+  expect Formula.binary("==", masked, sum).text() == "(x + bits(2) & 3) == x + bits(2)"
   expect Formula.unary("not", :binary("<", :cast(8, sum), :unary("~", sum))).text()
     == "not u8(x + bits(2)) < ~ (x + bits(2))"
 }

@@ -31,7 +31,7 @@ fn Helper.source(self) -> Text {
     :openbsd => "reject if x < {excess}; r = x % n"
     :upper_limit => "reject if x >= {limit}; r = x % n"
     :java => "r = x % n; reject if x - r >= {limit}"
-    :lemire => "m = x * n; reject if m & {@all().sub_int(1)} < {excess}; r = m >> {@width}"
+    :lemire => "m = x * n; reject if (m & {@all().sub_int(1)}) < {excess}; r = m >> {@width}"
     :buckets => "r = x / (2 ** {@width} / n); reject if r >= n"
     :mask => "r = x & 2 ** bit_length(n - 1) - 1; reject if r >= n"
     :top_bits => "r = x >> {@width} - bit_length(n - 1); reject if r >= n"
