@@ -1,7 +1,7 @@
 # Notes
 
 ## Open questions
-- What should `--keep-going` say if some values are refused and all the others are uniform? The ticket doesn't say. Rule 8 forbids `uniform`, and no value was found to be `biased`. So the report is printed with the verdict `undecided`, and the exit is that of the lowest refused value, 2 or 3, as it is without the option.
+None.
 
 ## Rules that must always hold
 1. A recipe is called uniform only when every declared result has exactly the same weight, including those that never come out.
@@ -16,6 +16,7 @@
 10. Each listed value belongs to exactly one of `uniform for`, `biased for` and `refused for`.
 11. A counted value's verdict and figures are the same, whatever was refused before it.
 12. No recipe gets a verdict if it needs parentheses to show whether a comparison or `&`, `|` or `xor` goes first.
+13. If `--keep-going` refuses some values and all the others are uniform, the verdict is `undecided`, and the exit is that of the lowest refused value.
 
 ## Other rules
 - The limit on a count is in steps, and never in time, so a recipe gets the same answer on every machine.
