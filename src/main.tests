@@ -630,3 +630,12 @@ test "a value of --for needs those parentheses too" with scenarios {
       == CommandResult { exit_code: 2, stderr }
   })
 }
+
+test "an exponent or a shift that's too large is named, and no number is blamed" with scenarios {
+  (result, culprit) = each(("1 ** 20000", "exponent"), ("bits(1) >> 20000", "shift"))
+  stderr = "bias: line 2: too large to count: the {culprit} is above 16384\n"
+  with_tool(() => {
+    expect run_command("-", input: "results 0 to 1\nreturn {result}\n")
+      == CommandResult { exit_code: 3, stderr }
+  })
+}
