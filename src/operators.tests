@@ -29,3 +29,23 @@ test "a number that would fill the memory is refused" {
   expect Operator.power.on(10, 1 << 60) fails Refusal { cause: :too_large, .. }
   expect Operator.shift_left.on(1, 1 << 60) fails Refusal { cause: :too_large, .. }
 }
+
+test "an operation is too large just when a limit is passed, and the message says which" {
+  left = each(0, 1, -1, 2, -3, 1 << 62)
+  right = each(1, 264, 265, 10_337, 10_338, 16_383, 16_384, 16_385, 20_000)
+  (operator, role, answer) = each(
+    (Operator.power, "exponent", Number(left).pow(right)),
+    (Operator.shift_left, "shift", Number(left).mul(power_of_two(right))),
+    (Operator.shift_right, "shift", Number(left).div(power_of_two(right))),
+  )
+
+  expected = if right > 16_384 {
+    "too large to count: the {role} is above 16384"
+  } else if answer.bit_length() > 16_384 {
+    "too large to count: a number has more than 16384 bits"
+  } else {
+    "{answer}"
+  }
+
+  expect ("{operator.on(left, right)}" catch e { "{e}" }) == expected
+}
