@@ -83,8 +83,13 @@ pub fn shift_factor(places: Number) -> Number {
     fail mistake("a shift can be by {places}, which is negative")
   }
 
-  if places.to_int() is some(n) and n <= max_bits { return power_of_two(n) }
-  fail oversized()
+  power_of_two(limited(places, "the shift"))
+}
+
+// An exponent or a shift has a limit of its own, even where the answer would be short.
+fn limited(amount: Number, role: Str) -> Int {
+  if amount.to_int() is some(n) and n <= max_bits { return n }
+  fail too_large("{role} is above {max_bits}")
 }
 
 fn divide(dividend: Number, divisor: Number) -> (Number, Number) {
@@ -105,9 +110,7 @@ fn power(base: Number, exponent: Number) -> Number {
     fail mistake("an exponent can be {exponent}, which is negative")
   }
 
-  if exponent.to_int() is some(n) and n <= max_bits and (base.bit_length() - 1) * n <= max_bits {
-    return base.pow(n)
-  }
-
-  fail oversized()
+  n = limited(exponent, "the exponent")
+  if (base.bit_length() - 1) * n > max_bits { fail oversized() }
+  base.pow(n)
 }
