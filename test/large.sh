@@ -22,6 +22,12 @@ check 0 'shuffle 9; for i from 8 down to 1 {
   swap i, x % (i + 1)
 }' 'chance 1/362880'
 
+# In a six-digit code from either width, the digits 6 to 9 have one input fewer than the others.
+for width in 8 32; do
+  check 1 "results 0 to 999999; x = 0; for i from 1 to 6 { x = x * 10 + bits($width) % 10 }
+    return x" 'least likely   666666, 666667, 666668, 666669, 666676, 666677 and 4090 more'
+done
+
 check 0 'const n = 3 ** 1200; results 0 to n - 1
   try forever { m = bits(2048) * n; reject if m % 2 ** 2048 < 2 ** 2048 % n }
   return m >> 2048' 'verdict        uniform'
@@ -65,3 +71,19 @@ echo 'const n = 6; results 0 to n - 1; return (bits(16) * n + 2 ** 15) >> 16' |
 [ "$code" = 1 ] && [ "$(wc -l < out)" -eq 100009 ] && [ "$(wc -l < err)" -eq 6 ] &&
   grep -qxF 'refused for    -34463 to 32768 (67232 in all)' out ||
   { echo "--keep-going exited with $code, and printed:"; head out err; exit 1; }
+
+# Takes a recipe, NAME=LIST, and the report that the sweep has to print within 15 seconds.
+check_report() {
+  printf '%s\n' "$1" | (ulimit -t 15; "$PROGRAM" - --for "$2") > out || true
+  [ "$(cat out)" = "$3" ] || { echo "$1, for $2, printed:"; cut -c 1-200 out; exit 1; }
+}
+
+check_report 'const digits = 6; results 0 to 10 ** digits - 1
+  x = 0; for i from 1 to digits { x = x * 10 + bits(8) % 10 }; return x' digits=1,6 \
+'verdict        biased
+values of digits 1, 6 (2 in all)
+uniform for    none
+biased for     1, 6 (2 in all)
+worst distance digits = 6: 2086714701657/107374182400000 (about 0.019434)
+worst ratio    digits = 6: 308915776/244140625 (about 1.26532)
+most bits      digits = 6: 48'
