@@ -123,7 +123,7 @@ In an expression, `bits(K)` draws K fresh bits, as a number below `2 ** K`. Numb
 ## What it can count
 A recipe that draws up to 16 bits is enumerated. Wider ones are counted by interval arithmetic, which handles sums, comparisons, joining draws into a wider one, and multiplying, dividing, shifting, masking or taking a remainder by a constant. So `bits(64) * n >> 64` takes no time, even if n has 19 digits. If the first method is refused, the other is tried, with the same number of steps again. A sweep first gives a small recipe a short try by intervals, and counts it in the ordinary way if that's refused, unless the try found a mistake whose message won't be printed.
 
-Anything else is split into cases, such as `x * x`, `x xor x >> 7`, or a second division of a product, as in `u64(x * k) % n` or `(x * k >> 64) / n`. So is a sum or a comparison of two wide draws, as in `u32(bits(32) + bits(32))` or `bits(64) < bits(64)`, and a mask with gaps, as in `x & 0x5555_5555`. The default budget covers a short recipe of that kind with about 24 bits, about a million separate results, or a shuffle of 9 items.
+Anything else is split into cases, such as `x * x`, `x xor x >> 7`, or a second division of a product, as in `u64(x * k) % n` or `(x * k >> 64) / n`. So is a sum or a comparison of two wide draws, as in `u32(bits(32) + bits(32))` or `bits(64) < bits(64)`, and a mask with gaps, as in `x & 0x5555_5555`. The default budget covers a short recipe of that kind with about 24 bits, about a million separate results, or a shuffle of 9 items. So a six-digit code is counted, with a draw of up to 64 bits for each digit.
 
 ## What's proved, and what isn't
 A recipe is compiled, its inputs are split into sets on which each operation has one formula, the sets are added up into weights, and the weights are reported. The formulas and the report are proved. The steps around them are tested, so a verdict isn't proved from end to end. No proof says that a recipe will be counted and not refused, or that nothing panics.
@@ -175,5 +175,6 @@ Before anything is printed, the program checks that the sets of results are in o
 | notation.tests | an interpreter, on generated recipes with branches, `for`, casts, draws in conditions, shuffles, and nested and successive loops. Some have draws of 32 to 256 bits that are reduced at once to a small number. Some carry values between attempts, and have to be refused or counted rightly. |
 | techniques.tests | a formula for each of seven common helpers, on draws of 32 to 256 bits and bounds of up to that size, with right and wrong thresholds, capped or not. It checks the expected bits, and the chances of all results up to 30 or else of chosen ones. |
 | sweep.tests | editing a recipe's text for each value, running it alone and reading its report. It compares the whole output or refusal, with each method, with small budgets, and with and without `--keep-going`. |
+| codes.tests | the product of the digits' weights, for codes in several bases that are joined in three ways. Each gets 500 steps for each result. |
 | expression.tests | the way that C and Python each group every row of three operators. A row has to be refused unless they agree. |
 | wide.tests | answers that were worked out in other ways. |

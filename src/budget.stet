@@ -16,6 +16,10 @@ pub fn Budget.new(limit: Size = default_steps) -> Budget { Budget { limit, left:
 
 pub fn Budget.at_most(self, steps: Size) -> Budget { Budget(min(@left, steps)) }
 
+pub fn Budget.spent(self) -> Size { @limit - @left }
+
+pub fn Budget.covers(self, steps: Number) -> Bool { not Number(@left).is_below(steps) }
+
 pub fn Budget.spend(edit self, steps: Size) {
   if steps > @left {
     fail too_large("it takes more than {@limit.with_commas()} steps")
@@ -46,7 +50,7 @@ pub fn Budget.accumulate<K: Key + Copy>(
 
 // Refuses at once if there are more cases ahead than could ever be gone through.
 pub fn Budget.foresee(self, cases: Number) {
-  if Number(@left).is_below(cases) {
+  if not @covers(cases) {
     fail too_large("{cases} cases would have to be tried one by one")
   }
 }

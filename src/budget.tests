@@ -105,3 +105,11 @@ test "a count stays within its time, whatever each case holds and is added to" {
 
   expect stays_within(time_limit, "{start}; {branches}; {end}", :intervals)
 }
+
+test "a table of results stays within its memory and its time, however long its weights are" {
+  set_time_limit(120s)
+  (width, last) = (each(8, 64, 1024), each(9_999, 14_000))
+  digits = "for i from 1 to 4 \{ x = x * 10 + bits({width}) % 10 }"
+  limits = tasks.Limits { ..time_limit, memory: memory_limit.memory }
+  expect stays_within(limits, "results 0 to {last}; x = 0; {digits}; return x", :intervals)
+}

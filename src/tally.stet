@@ -1,4 +1,6 @@
 // Collects the chances of results, a whole set at a time, and adds them up.
+part tally_table
+
 import ./budget { Budget, arithmetic_steps, keeping_steps }
 import ./fraction { Fraction, least_common_multiple }
 import ./number { Number, one, zero }
@@ -56,9 +58,25 @@ data Edge { at: Number, change: Number = zero }
 // Some weight for the results that a pattern keeps.
 data Share { pattern: Pattern, weight: Number }
 
-pub fn Tally.odds(edit self, edit budget: Budget) -> Odds {
+// Bands suit any number of results, but not a crowd of striped sets that cross each other. What
+// they cost can't be foreseen, so they're given the steps that a table would take, and the count
+// pays for whichever way is cheaper.
+pub fn Tally.odds(take self, edit budget: Budget) -> Odds {
+  (results, total) = (@results, @common_total(edit budget))
+  table_steps = @table_steps(total, budget)
+    else return Odds(results, @classes_by_bands(total, edit budget), total)
+  var trial = budget.at_most(table_steps)
+  classes = (copy self).classes_by_bands(total, edit trial) catch _ {
+    budget.spend(table_steps)
+    return Odds(results, @classes_by_table(total), total)
+  }
+
+  budget.spend(trial.spent())
+  Odds(results, classes, total)
+}
+
+fn Tally.classes_by_bands(take self, total: Number, edit budget: Budget) -> List<Class> {
   @list_short_sets(edit budget)
-  total = @common_total(edit budget)
   var edges: List<Edge> = [Edge { at: @results.end }], shares = List<(Span, Share)>()
   for span, chance in @solid {
     budget.spend(arithmetic_steps(total))
@@ -91,7 +109,7 @@ pub fn Tally.odds(edit self, edit budget: Budget) -> Odds {
     weight = weight.add(edge.change)
   }
 
-  Odds(@results, classes, total)
+  classes
 }
 
 // No set with more members than this is listed just because its pattern is unlike another.

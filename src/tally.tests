@@ -47,7 +47,10 @@ type Small = Int where 0 <= it <= 12
 
 data Piece { first: Small, length: u8, scale: i8, offset: i8, period: Small, ends: (Small, Small) }
 
-test "striped sets add up as their members do" (pieces: List<Piece>, shares_a_period: Bool) {
+test "striped sets add up as their members do, by bands or by a table" (
+  pieces: List<Piece>,
+  shares_a_period: Bool,
+) {
   var tally = Tally(Span(zero, Number(270))), budget = Budget(), inputs = List.filled(270, 0)
   var sets: List<Stripes> = [Stripes { span: Span.only(zero) }]
   inputs[0] = 1
@@ -76,11 +79,28 @@ test "striped sets add up as their members do" (pieces: List<Piece>, shares_a_pe
     tally.add(set, Fraction(one, Number(inputs.sum())), edit budget)
   }
 
-  odds = tally.odds(edit budget)
-  for result, expected in inputs { expect odds.weight_of(Number(result)) == Number(expected) }
-  for weight in 0..3 {
-    tied = List.filled_by(270, n => n).filter(n => inputs[n] == weight)
-    expect odds.count_with(Number(weight)) == Number(tied.size)
-    expect odds.first_with(Number(weight), 5) == tied.first_items(5).map(n => Number(n))
+  (results, total) = (tally.results, tally.common_total(edit budget))
+  by_table = tally.classes_by_table(total)
+  for classes in [by_table, tally.classes_by_bands(total, edit budget)] {
+    odds = Odds(results, classes, total)
+    for result, expected in inputs { expect odds.weight_of(Number(result)) == Number(expected) }
+    for weight in 0..3 {
+      tied = List.filled_by(270, n => n).filter(n => inputs[n] == weight)
+      expect odds.count_with(Number(weight)) == Number(tied.size)
+      expect odds.first_with(Number(weight), 5) == tied.first_items(5).map(n => Number(n))
+    }
   }
+}
+
+test "a table can start at any result, and hold a set whose period is longer than itself" {
+  first = each(Number(-7), number.power_of_two(70))
+  results = Span(zero, Number(6)).shifted(first)
+  var tally = Tally(results), budget = Budget()
+  for (scale, divisor) in [(1, Number(2)), (2, number.power_of_two(80).next())] {
+    division = Division { scale: Number(scale), offset: first.mul(Number(-scale)), divisor }
+    pattern = Pattern { division, window: Span(zero, Number(scale * scale)) }
+    tally.add(Stripes { span: results, pattern }, Fraction(one, Number(5)), edit budget)
+  }
+
+  expect tally.weights(Number(5)) == [2, 1, 1, 0, 1, 0].map(weight => Number(weight))
 }
