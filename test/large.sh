@@ -87,3 +87,38 @@ biased for     1, 6 (2 in all)
 worst distance digits = 6: 2086714701657/107374182400000 (about 0.019434)
 worst ratio    digits = 6: 308915776/244140625 (about 1.26532)
 most bits      digits = 6: 48'
+
+# Enumeration is hundreds of times quicker here, though the recipe draws 64 bits.
+check_report 'const n = 6; results 0 to n - 1
+  x = 0; for i from 1 to 64 { x = (x * 2 + bits(1)) % n }; return x' n=1..150 \
+'verdict        biased
+values of n    1 to 150 (150 in all)
+uniform for    1 to 2, 4, 8, 16, 32, 64, ... (8 in all)
+biased for     3, 5 to 7, 9 to 15, 17 to 31, 33 to 63, 65 to 127, ... (142 in all)
+worst distance n = 137: 1155/631800984524552142848 (about 1.82811e-18)
+worst ratio    n = 150: 122978293824730345/122978293824730344 (about 1)
+most bits      n = 1: 64'
+
+# Takes a recipe, NAME=LIST and an exit code. Within 15 seconds, the sweep has to end with that, and
+# print what it does by intervals.
+check_as_by_intervals() {
+  printf '%s\n' "$1" > recipe
+  "$PROGRAM" recipe --for "$2" --method intervals > expected 2>&1 || true
+  code=0
+  (ulimit -t 15; "$PROGRAM" recipe --for "$2" > out 2>&1) || code=$?
+  [ "$code" = "$3" ] && cmp -s out expected ||
+    { echo "$1, for $2, exited with $code, and printed:"; cut -c 1-200 out; exit 1; }
+}
+
+# Intervals are hundreds of times quicker here, though these recipes are small.
+check_as_by_intervals 'const n = 6; results 0 to n - 1
+  try 1000 times { x = bits(bit_length(n - 1)); reject if x >= n } fallback { x = x % n }
+  return x' n=1..10000 1
+check_as_by_intervals 'const n = 6; results 0 to n - 1
+  try 1000 times { x = bits(12); reject if x >= n } fallback { x = 0 }; return x' n=1..4096 1
+check_as_by_intervals 'const n = 6
+  const size = 4096 / n
+  results 0 to n - 1
+  try 1000 times { x = bits(12); reject if x >= size * n } fallback { x = 0 }
+  return x / size' n=1..4097 2
+grep -qF 'n = 4097: line 5' out || { echo "the wrong value or line was blamed: $(cat out)"; exit 1; }
