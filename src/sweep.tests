@@ -1,6 +1,8 @@
 // Compares a sweep with a model, which edits the recipe's text for each value, runs it alone and
 // reads the figures back from its ordinary report.
 import random
+import sim
+import tasks
 import ./compiler
 import ./generator { some_sketch }
 import ./ratio { Ratio, integer_of }
@@ -10,16 +12,18 @@ import ./sweep_report
 // `rest` is all of a recipe but its first constant, n.
 data Case { rest: Text, values: List<Int>, method: Method? = none, steps: Size = 20_000_000 }
 
-fn Case.swept(self, keeps_going: Bool) -> Text {
-  job = Job {
+fn Case.job(self, keeps_going: Bool) -> Job {
+  Job {
     template: Template("const n = 1\n{@rest}", "n"),
     method: @method,
     budget: Budget(@steps),
     keeps_going,
   }
+}
 
+fn Case.swept(self, keeps_going: Bool) -> Text {
   values = @values.map(value => Number(value))
-  sweep = job.sweep(values, keeps_rows: true) catch e { return "{e.cause}: {e}" }
+  sweep = @job(keeps_going).sweep(values, keeps_rows: true) catch e { return "{e.cause}: {e}" }
   var printed = sweep_report.summary(sweep, "n", values, keeps_going)
   sweep_report.list_values(sweep, line => printed.add(line.utf8_lossy()))
   printed + sweep.refusals.explained.map(reason => "{reason.cause}: {reason}").join("\n")
@@ -199,4 +203,44 @@ test "all six messages are the ordinary ones, though intervals would find anothe
   expect case.check(keeps_going: true)
   expect case.swept(keeps_going: true)
     != Case { ..case, method: :intervals }.swept(keeps_going: true)
+}
+
+// A test measures work and not time, so this gives the same answer on every machine.
+fn Case.reports_within(self, work: Duration) -> Bool {
+  tasks.isolated(tasks.Limits { cpu: :total(work) }, () => {
+    _ = @job(keeps_going: true).sweep(@values.map(value => Number(value)), keeps_rows: false)
+    true
+  }) catch _ {
+    false
+  }
+}
+
+// Each sets x to a number below n. Some are far quicker by one method, and some by the other.
+const reductions: List<Text> = [
+  "x = bits(12) % n",
+  "x = bits(64) * n >> 64",
+  "x = bits(9); x = x * x % n",
+  "x = 0; for i from 1 to 14 \{ x = (x * 2 + bits(1)) % n }",
+  "x = 0; for i from 1 to 24 \{ x = (x * 2 + bits(1)) % n }",
+  "x = 0; for i from 1 to 24 \{ x = x * 2 + bits(1); if x >= n \{ x = x - n } }",
+  "x = 0; for i from 1 to 4 \{ x = (x * 256 + bits(8)) % n }",
+  "try 300 times \{ x = bits(8); reject if x >= n } fallback \{ x = x % n }",
+  "try 100 times \{ x = bits(11); reject if x < 2 ** 11 % n } fallback \{}; x = x % n",
+]
+
+test "a sweep takes about the work of the quicker method, whichever that is" {
+  set_time_limit(120s)
+  sim.allow_panics(100)                            // A sweep that's stopped counts as one.
+  ending = each("return x", "return x + (n > 9)")  // The second goes wrong for most values.
+  case = Case {
+    rest: "results 0 to n - 1; {each(reductions)}; {ending}",
+    values: List.filled_by(100, at => at + 1),
+  }
+
+  var work = 10ms
+  while not Method.all.any(method => Case { ..case, method }.reports_within(work)) {
+    work = work * 2
+  }
+
+  expect case.reports_within(work * 3)
 }
