@@ -20,6 +20,7 @@ None.
 
 ## Other rules
 - The limit on a count is in steps, and never in time, so a recipe gets the same answer on every machine.
+- A sweep without `--method` takes about as long as it would with the quicker one, apart from finding which that is, and finding the messages that it prints. Finding the quicker method can take all of one value's steps.
 - Three kinds of wide recipe are refused as too large, as the owner has decided: a sum or a comparison of two wide draws, a second division of a wide product, and a pair of large bounded numbers joined into one, as in `bits(32) % 10 ** 6 * 10 ** 6 + bits(32) % 10 ** 6`.
 - A fault that no input reaches isn't reported. But a variable has to be set on every path that reads it, and a `const`, a width or a cap has to be sound, even where no input goes. Only what a constant condition skips is let off.
 - If a recipe has several faults, which one is reported can depend on the method. One that's also too large may be refused before its fault is found.

@@ -121,7 +121,9 @@ In an expression, `bits(K)` draws K fresh bits, as a number below `2 ** K`. Numb
 - **A recipe that goes wrong on any input gets no verdict.** That covers an undeclared result, a position that doesn't exist, dividing by zero, `/` or `%` with a negative number, and a loop that can never accept.
 
 ## What it can count
-A recipe that draws up to 16 bits is enumerated. Wider ones are counted by interval arithmetic, which handles sums, comparisons, joining draws into a wider one, and multiplying, dividing, shifting, masking or taking a remainder by a constant. So `bits(64) * n >> 64` takes no time, even if n has 19 digits. If the first method is refused, the other is tried, with the same number of steps again. A sweep first gives a small recipe a short try by intervals, and counts it in the ordinary way if that's refused, unless the try found a mistake whose message won't be printed.
+A recipe that draws up to 16 bits is enumerated. Wider ones are counted by interval arithmetic, which handles sums, comparisons, joining draws into a wider one, and multiplying, dividing, shifting, masking or taking a remainder by a constant. So `bits(64) * n >> 64` takes no time, even if n has 19 digits. If the first method is refused, the other is tried, with the same number of steps again.
+
+A sweep finds the quicker method for itself. While one counts, the other gets short turns, and takes over if it finishes in one. The turns are measured in steps, come on top of `--max-steps`, and usually add about a tenth. They never change a figure, or whether a value is refused. A message is always the one that the value gets alone, so each that's printed takes as long as that does.
 
 Anything else is split into cases, such as `x * x`, `x xor x >> 7`, or a second division of a product, as in `u64(x * k) % n` or `(x * k >> 64) / n`. So is a sum or a comparison of two wide draws, as in `u32(bits(32) + bits(32))` or `bits(64) < bits(64)`, and a mask with gaps, as in `x & 0x5555_5555`. The default budget covers a short recipe of that kind with about 24 bits, about a million separate results, or a shuffle of 9 items. So a six-digit code is counted, with a draw of up to 64 bits for each digit.
 
@@ -174,7 +176,7 @@ Before anything is printed, the program checks that the sets of results are in o
 | model.tests | running a generated one-loop recipe on every string of up to 10 bits. |
 | notation.tests | an interpreter, on generated recipes with branches, `for`, casts, draws in conditions, shuffles, and nested and successive loops. Some have draws of 32 to 256 bits that are reduced at once to a small number. Some carry values between attempts, and have to be refused or counted rightly. |
 | techniques.tests | a formula for each of seven common helpers, on draws of 32 to 256 bits and bounds of up to that size, with right and wrong thresholds, capped or not. It checks the expected bits, and the chances of all results up to 30 or else of chosen ones. |
-| sweep.tests | editing a recipe's text for each value, running it alone and reading its report. It compares the whole output or refusal, with each method, with small budgets, and with and without `--keep-going`. |
+| sweep.tests | editing a recipe's text for each value, running it alone and reading its report. It compares the whole output or refusal, with each method, with small budgets, and with and without `--keep-going`. It also compares a sweep's work with that of the quicker method. |
 | codes.tests | the product of the digits' weights, for codes in several bases that are joined in three ways. Each gets 500 steps for each result. |
 | expression.tests | the way that C and Python each group every row of three operators. A row has to be refused unless they agree. |
 | wide.tests | answers that were worked out in other ways. |

@@ -1,4 +1,6 @@
 // Runs a program on all of its inputs, and counts how many lead to each result.
+part race
+
 import ./budget { Budget, arithmetic_steps, keeping_steps }
 import ./fraction { Fraction, least_common_multiple }
 import ./intervals
@@ -21,18 +23,26 @@ pub table Method | title: Str {
   intervals      | "interval arithmetic"
 }
 
+fn Method.other(self) -> Method {
+  if self is :enumeration { :intervals } else { :enumeration }
+}
+
 // A recipe is small if it draws no more than this, counting each loop's attempt once.
 const small_recipe_bits = 16
-
-// What `count_quickly` may waste on a small recipe that has no closed form.
-const trial_steps_per_input = 2
 
 // Paths that wait are split until they could merge, unless that takes more parts than this.
 const max_settling_parts = 256
 
 pub data Count { odds: Odds, expected_bits: Fraction, method: Method }
 
-type Counter { program: read Program, method: Method, budget: Budget, tally: Tally }
+// There's only a `next_turn` in a race.
+type Counter {
+  program: read Program,
+  method: Method,
+  budget: Budget,
+  tally: Tally,
+  next_turn: Turn?,
+}
 
 // The inputs of a state, which have reached the instruction `at`. Each one of them has this chance.
 data Path { at: Size, state: State, chance: Fraction }
@@ -59,37 +69,19 @@ pub fn count_either_way(program: Program, budget: Budget) -> Count uses nothing 
   claim if succeeds { last count returned whole and identical(whole, result) }
   claim if succeeds { count never failed Refusal { cause: :mistake, .. } }
 
-  methods: [Method; 2] = if bits_drawn(program) <= small_recipe_bits {
-    [:enumeration, :intervals]
-  } else {
-    [:intervals, :enumeration]
-  }
+  count(program, usual_method(program), budget) catch first { count_after(first, program, budget) }
+}
 
-  count(program, methods[0], budget) catch first {
-    if first.cause != :too_large { fail first }
-    count(program, methods[1], budget) catch second {
-      fail if second.cause is :too_large { first } else { second }
-    }
+// Finishes an ordinary count, once the usual method has been refused.
+fn count_after(first: Refusal, program: Program, budget: Budget) -> Count {
+  if first.cause != :too_large { fail first }
+  count(program, usual_method(program).other(), budget) catch second {
+    fail if second.cause is :too_large { first } else { second }
   }
 }
 
-// Finds the same chances as `count_either_way`, for when it doesn't matter which method does. A
-// small recipe with a closed form is far quicker to count by intervals, so that's tried first, with
-// fewer steps than enumeration would take.
-pub fn count_quickly(program: Program, budget: Budget, needs_message: Bool = true) -> Count
-    uses nothing {
-  // A message is always the ordinary one, since the fault that's found can depend on the method.
-  claim if fails and needs_message { count_either_way failed _ }
-
-  // The short try never decides that a recipe is too large.
-  claim if fails Refusal { cause: :too_large, .. } { count_either_way failed _ }
-
-  bits = bits_drawn(program)
-  if bits > small_recipe_bits { return count_either_way(program, budget) }
-  count(program, :intervals, budget.at_most(trial_steps_per_input << bits)) catch e {
-    if e.cause is :mistake and not needs_message { fail e }
-    count_either_way(program, budget)
-  }
+fn usual_method(program: Program) -> Method {
+  if bits_drawn(program) <= small_recipe_bits { :enumeration } else { :intervals }
 }
 
 fn bits_drawn(program: Program) -> Int {
@@ -97,9 +89,28 @@ fn bits_drawn(program: Program) -> Int {
 }
 
 pub fn count(program: Program, method: Method, take budget: Budget) -> Count uses nothing {
-  var counter = Counter { program, method, budget, tally: Tally(program.outcomes.span()) }
+  count_with_turns(program, method, budget, none) catch Overtaken {} {
+    panic("only a count that gives turns is overtaken")
+  }
+}
+
+fn count_with_turns(
+  program: Program,
+  method: Method,
+  take budget: Budget,
+  next_turn: Turn?,
+) -> Count {
+  var counter = Counter {
+    program,
+    method,
+    budget,
+    tally: Tally(program.outcomes.span()),
+    next_turn,
+  }
+
   run = counter.run(0, program.code.size, State(program.slot_count, program.outcomes.item_count()))
-  Count { odds: counter.tally.odds(edit counter.budget), expected_bits: run.expected_bits, method }
+  odds = (take counter.tally).odds(edit counter.budget)
+  Count { odds, expected_bits: run.expected_bits, method }
 }
 
 fn Counter.run(edit self, from: Size, until: Size, take start: State) -> Run {
@@ -108,7 +119,7 @@ fn Counter.run(edit self, from: Size, until: Size, take start: State) -> Run {
   @follow(:path(Path { at: from, state: start, chance: Fraction(one) }), edit run)
   for at in from..until {
     states = run.waiting.swap_remove(at) else continue
-    @resume(at, states, edit run) catch e { fail e.at(@program.code[at].line) }
+    @resume(at, states, edit run) catch Refusal(e) { fail e.at(@program.code[at].line) }
   }
 
   run
@@ -204,6 +215,7 @@ fn Counter.cases(self, take path: Path, axis: Axis) -> Pending {
 fn Counter.follow(edit self, take first: Pending, edit run: Run) {
   var pending: List<Pending> = [first]
   while @next_path(edit pending) is some(taken) {
+    @offer_turn()
     var path = taken
     loop {
       line = @program.code[path.at].line

@@ -1,6 +1,6 @@
 // Counts a recipe for each value of a constant, and finds the worst of them.
 import ./budget { Budget }
-import ./counter { Count, Method }
+import ./counter { Count, Method, Race }
 import ./figure { Figure }
 import ./number { Number }
 import ./program { Program }
@@ -162,7 +162,7 @@ pub fn Job.sweep(self, values: [Number], keeps_rows: Bool) -> Sweep uses nothing
   // A value is only called refused if it was, and for that cause.
   claim if succeeds {
     every refused in result.refusals.all {
-      any Job.row(_, tried, _) failed reason {
+      any Job.row(_, tried, _, _) failed reason {
         tried == refused.value and reason.cause == refused.cause
       }
     }
@@ -173,7 +173,7 @@ pub fn Job.sweep(self, values: [Number], keeps_rows: Bool) -> Sweep uses nothing
     Job.row.calls.size == values.size and Job.row never returned _
   }
 
-  var counted: Sweep? = none, refusals = Refusals {}
+  var counted: Sweep? = none, refusals = Refusals {}, race = Race()
   for at, value in values {
     invariant refusals.all.size + (if counted is some(sweep) { sweep.rows.size } else { 0 }) == at
     invariant if counted is some(sweep) {
@@ -190,7 +190,7 @@ pub fn Job.sweep(self, values: [Number], keeps_rows: Bool) -> Sweep uses nothing
         and every row in sweep.rows { row.value.value() <= values[at - 1].value() }
     }
 
-    row = @row(value, refusals.needs_message()) catch reason {
+    row = @row(value, refusals.needs_message(), edit race) catch reason {
       if not @keeps_going { fail reason }
       refusals.add(value, reason)
       continue
@@ -207,9 +207,9 @@ pub fn Job.sweep(self, values: [Number], keeps_rows: Bool) -> Sweep uses nothing
   Sweep { ..sweep, refusals }
 }
 
-fn Job.row(self, value: Number, needs_message: Bool) -> Row {
+fn Job.row(self, value: Number, needs_message: Bool, edit race: Race) -> Row {
   claim if succeeds { result.value == value }
-  claim before Job.count(_, compiled, _) {
+  claim before Job.count(_, compiled, _, _) {
     last Template.compile(_, value) returned edited and identical(edited, compiled)
   }
 
@@ -222,7 +222,7 @@ fn Job.row(self, value: Number, needs_message: Bool) -> Row {
       and result.bits == :finite(count.expected_bits)
   }
 
-  count = @count(@template.compile(value), needs_message) catch e {
+  count = @count(@template.compile(value), needs_message, edit race) catch e {
     fail e.about(@template.describe(value))
   }
 
@@ -235,7 +235,7 @@ fn Job.row(self, value: Number, needs_message: Bool) -> Row {
   }
 }
 
-fn Job.count(self, program: Program, needs_message: Bool) -> Count {
+fn Job.count(self, program: Program, needs_message: Bool, edit race: Race) -> Count {
   if @method is some(method) { return counter.count(program, method, @budget) }
-  counter.count_quickly(program, @budget, needs_message)
+  race.count(program, @budget, needs_message)
 }

@@ -232,9 +232,11 @@ test "a sweep takes about the work of the quicker method, whichever that is" {
   set_time_limit(120s)
   sim.allow_panics(100)                            // A sweep that's stopped counts as one.
   ending = each("return x", "return x + (n > 9)")  // The second goes wrong for most values.
+
+  // The values below 1 use up the six messages, each of which takes as long as it does alone.
   case = Case {
     rest: "results 0 to n - 1; {each(reductions)}; {ending}",
-    values: List.filled_by(100, at => at + 1),
+    values: List.filled_by(66, at => at - 5),
   }
 
   var work = 10ms
@@ -243,4 +245,25 @@ test "a sweep takes about the work of the quicker method, whichever that is" {
   }
 
   expect case.reports_within(work * 3)
+}
+
+// The methods find different faults in this, if it's asked to go wrong.
+const two_faults = "if x % 2 == 0 and x > 4 \{ return 100 }; if x % 2 \{ return 101 }"
+
+test "whichever method leads, each value gets what it does alone" {
+  set_time_limit(120s)
+  var rng = random.new(each(0..8))
+  kinds = List.filled_by(30, _ => "{rng.below(8)}").join("")
+  rest = """
+    const kind = 0x{kinds} >> 4 * n & 7
+    results 0 to 10
+    if kind / 2 == 0 \{ x = 0; for i from 1 to 18 \{ x = (x * 2 + bits(1)) % 11 } }
+    if kind / 2 == 1 \{ try 300 times \{ x = bits(7); reject if x > 10 } fallback \{ x = x % 11 } }
+    if kind / 2 == 2 \{ x = bits(40) % 11 }
+    if kind / 2 == 3 \{ x = bits(n % 16); x = x * x % 11 }
+    if kind % 2 \{ {two_faults} }
+    return x
+    """
+  values = List.filled_by(30, n => n)
+  expect Case { rest, values, steps: each(10_000, 60_000, 2_000_000) }.check(keeps_going: true)
 }
