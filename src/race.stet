@@ -33,6 +33,9 @@ pub fn Race.count(edit self, program: Program, budget: Budget, needs_message: Bo
     count_either_way failed _ or count_after failed _
   }
 
+  // Whichever method leads, the answer is one whole count.
+  claim if succeeds { count_with_turns returned result }
+
   usual = usual_method(program)
   if usual is :enumeration and @favorite != :intervals {
     if try_closed_form(program, budget, needs_message) is some(counted) { return counted }
@@ -94,6 +97,9 @@ fn Counter.offer_turn(edit self) {
 }
 
 fn can_finish(program: Program, method: Method, budget: Budget) -> Bool {
-  _ = count(program, method, budget) catch e { return e.cause is :mistake }
+  _ = count_with_turns(program, method, budget, none) catch Refusal(e) {
+    return e.cause is :mistake
+  }
+
   true
 }
