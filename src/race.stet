@@ -33,6 +33,11 @@ pub fn Race.count(edit self, program: Program, budget: Budget, needs_message: Bo
     count_either_way failed _ or count_after failed _
   }
 
+  // `count_after` only finishes a count that began in the ordinary way, with all of the steps.
+  claim before count_after(first, _, steps) {
+    steps == budget and count_with_turns(_, usual_method(program), budget, _) failed Refusal(first)
+  }
+
   // Whichever method leads, the answer is one whole count.
   claim if succeeds { count_with_turns returned result }
 
