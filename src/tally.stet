@@ -145,9 +145,11 @@ fn Tally.list_short_sets(edit self, edit budget: Budget) {
 }
 
 fn Tally.common_total(self, edit budget: Budget) -> Number {
-  var total = one
-  for chance in @solid.values() + @striped.values() {
-    total = least_common_multiple(total, chance.denominator)
+  var denominators = Set<Number>(), total = one
+  for _, chance in @solid { denominators.add(chance.denominator) }
+  for _, chance in @striped { denominators.add(chance.denominator) }
+  for denominator in denominators {
+    total = least_common_multiple(total, denominator)
     budget.spend(arithmetic_steps(total))
   }
 

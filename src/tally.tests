@@ -104,3 +104,29 @@ test "a table can start at any result, and hold a set whose period is longer tha
 
   expect tally.weights(Number(5)) == [2, 1, 1, 0, 1, 0].map(weight => Number(weight))
 }
+
+test "a long total is paid for by the results, and not by each of the sets that share them" {
+  var tally = Tally(Span(zero, Number(60))), budget = Budget()
+  rare = number.power_of_two(64_000)
+  tally.add(Stripes { span: Span.only(zero) }, Fraction(one, rare), edit budget)
+  tally.add(
+    Stripes { span: Span.only(one) },
+    Fraction(rare.div(Number(2)).previous(), rare),
+    edit budget,
+  )
+  for first in 0..20 {
+    for period in 2..22 {
+      division = Division { scale: one, offset: Number(-first), divisor: Number(period) }
+      pair = Stripes {
+        span: Span(Number(first), Number(first + period + 1)),
+        pattern: Pattern { division, window: Span.only(zero) },
+      }
+
+      tally.add(pair, Fraction(one, Number(1600)), edit budget)
+    }
+  }
+
+  // Each use of the total costs about 32,000 steps.
+  budget = Budget(200 * 32_000)
+  expect not tally.odds(edit budget).is_uniform()
+}
