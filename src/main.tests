@@ -639,3 +639,198 @@ test "an exponent or a shift that's too large is named, and no number is blamed"
       == CommandResult { exit_code: 3, stderr }
   })
 }
+
+test "a shuffle that swaps each item with any item is biased, though each choice is fair"
+    with scenarios {
+  source = """
+    shuffle 3
+    for i from 0 to 2 \{
+      try forever \{ j = bits(2); reject if j == 3 }
+      swap i, j
+    }
+    """
+  stdout = """
+    verdict        biased
+    results        the orders of 3 items (6 in all)
+    counted by     interval arithmetic
+    total weight   27
+    most likely    [0 2 1], [1 0 2], [1 2 0]
+                   weight 5 each, chance 5/27 (about 0.185185)
+    least likely   [0 1 2], [2 0 1], [2 1 0]
+                   weight 4 each, chance 4/27 (about 0.148148)
+    distance       1/18 (about 0.0555556)
+    ratio          5/4 (1.25)
+    expected bits  8
+
+    [0 1 2]\t4
+    [0 2 1]\t5
+    [1 0 2]\t5
+    [1 2 0]\t5
+    [2 0 1]\t4
+    [2 1 0]\t4
+
+    """
+  with_tool(() => {
+    expect run_command("- --each --method intervals", input: source)
+      == CommandResult { exit_code: 1, stdout }
+  })
+}
+
+test "a capped loop's report counts the inputs for all of its tries" with scenarios {
+  source = """
+    results 1 to 6
+    try 3 times \{ x = bits(3); reject if x >= 6 } fallback \{ x = x % 6 }
+    return x + 1
+    """
+  stdout = """
+    verdict        biased
+    results        1 to 6 (6 in all)
+    counted by     enumeration
+    total weight   512
+    most likely    1, 2
+                   weight 88 each, chance 11/64 (0.171875)
+    least likely   3, 4, 5, 6
+                   weight 84 each, chance 21/128 (about 0.164063)
+    distance       1/96 (about 0.0104167)
+    ratio          22/21 (about 1.04762)
+    expected bits  63/16 (3.9375)
+
+    """
+  with_tool(() => {
+    expect run_command("-", input: source) == CommandResult { exit_code: 1, stdout }
+  })
+}
+
+test "Lemire's method is uniform for a bound of ten digits" with scenarios {
+  source = """
+    const n = 10**9 + 7
+    results 0 to n - 1
+    try forever \{ m = bits(64) * n; reject if u64(m) < u64(-n) % n }
+    return m >> 64
+    """
+  stdout = """
+    verdict        uniform
+    results        0 to 1000000006 (1000000007 in all)
+    counted by     interval arithmetic
+    total weight   18446744073127207608
+    most likely    all of them
+                   weight 18446743944 each, chance 1/1000000007 (about 1e-9)
+    least likely   all of them
+                   weight 18446743944 each, chance 1/1000000007 (about 1e-9)
+    distance       0
+    ratio          1
+    expected bits  147573952589676412928/2305843009140900951 (about 64)
+
+    """
+  with_tool(() => {
+    expect run_command("-", input: source) == CommandResult { stdout }
+  })
+}
+
+test "a code's ties are named from its lowest result, even a negative one" with scenarios {
+  source = """
+    results -5000 to 4999
+    x = 0
+    for i from 1 to 4 \{ x = x * 10 + bits(8) % 10 }
+    return x - 5000
+    """
+  stdout = """
+    verdict        biased
+    results        -5000 to 4999 (10000 in all)
+    counted by     interval arithmetic
+    total weight   4294967296
+    most likely    -5000, -4999, -4998, -4997, -4996, -4995 and 1290 more
+                   weight 456976 each, chance 28561/268435456 (about 0.000106398)
+    least likely   1666, 1667, 1668, 1669, 1676, 1677 and 250 more
+                   weight 390625 each, chance 390625/4294967296 (about 9.09495e-5)
+    distance       170504973/10485760000 (about 0.0162606)
+    ratio          456976/390625 (about 1.16986)
+    expected bits  32
+
+    """
+  with_tool(() => {
+    expect run_command("-", input: source) == CommandResult { exit_code: 1, stdout }
+  })
+}
+
+test "an undecided sweep lists its values, and exits with 3 if one is too large" with scenarios {
+  source = """
+    const w = 8
+    results 0 to 3
+    return bits(w) % 4
+    """
+  stdout = """
+    verdict        undecided
+    values of w    2 to 3, 20000 (3 in all)
+    uniform for    2 to 3 (2 in all)
+    biased for     none
+    refused for    20000 (1 in all)
+    worst distance w = 2: 0
+    worst ratio    w = 2: 1
+    most bits      w = 3: 3
+
+    2\tuniform\t0\t1\t2
+    3\tuniform\t0\t1\t3
+    20000\ttoo large\t-\t-\t-
+
+    """
+  stderr = "bias: w = 20000: line 3: too large to count: the number of bits is over 16384\n"
+  with_tool(() => {
+    expect run_command("- --for w=2..3,20000 --keep-going --each", input: source)
+      == CommandResult { exit_code: 3, stdout, stderr }
+  })
+}
+
+test "`not` applies to all of `x & 3`" with scenarios {
+  source = """
+    results 0 to 1
+    x = bits(3)
+    return not x & 3
+    """
+  stdout = """
+    verdict        biased
+    results        0 to 1 (2 in all)
+    counted by     enumeration
+    total weight   8
+    most likely    0
+                   weight 6, chance 3/4 (0.75)
+    least likely   1
+                   weight 2, chance 1/4 (0.25)
+    distance       1/4 (0.25)
+    ratio          3
+    expected bits  3
+
+    """
+  with_tool(() => {
+    expect run_command("-", input: source) == CommandResult { exit_code: 1, stdout }
+  })
+}
+
+test "a loop that counts its own attempts gets no verdict" with scenarios {
+  source = """
+    results 0 to 3
+    n = 0
+    try 3 times \{
+      n = n + 1
+      reject if bits(1)
+    } fallback \{ n = 0 }
+    return n
+    """
+  stderr = "bias: line 4: `n` could carry over from one attempt to the next\n"
+  with_tool(() => {
+    expect run_command("-", input: source) == CommandResult { exit_code: 2, stderr }
+  })
+}
+
+test "a recipe that neither method can count in its steps is too large" with scenarios {
+  source = """
+    results 0 to 5
+    x = bits(8)
+    return x * x % 6
+    """
+  stderr = "bias: line 3: too large to count: it takes more than 1,000 steps\n"
+  with_tool(() => {
+    expect run_command("- --max-steps 1000", input: source)
+      == CommandResult { exit_code: 3, stderr }
+  })
+}
