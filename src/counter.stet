@@ -1,6 +1,4 @@
 // Runs a program on all of its inputs, and counts how many lead to each result.
-part race
-
 import ./budget { Budget, arithmetic_steps, keeping_steps }
 import ./fraction { Fraction, least_common_multiple }
 import ./intervals
@@ -23,25 +21,33 @@ pub table Method | title: Str {
   intervals      | "interval arithmetic"
 }
 
-fn Method.other(self) -> Method {
+pub fn Method.other(self) -> Method {
   if self is :enumeration { :intervals } else { :enumeration }
 }
-
-// A recipe is small if it draws no more than this, counting each loop's attempt once.
-const small_recipe_bits = 16
 
 // Paths that wait are split until they could merge, unless that takes more parts than this.
 const max_settling_parts = 256
 
 pub data Count { odds: Odds, expected_bits: Fraction, method: Method }
 
-// There's only a `next_turn` in a race.
-type Counter {
+// Is shown the budget as a count goes on, and may stop that count by failing.
+pub trait Watcher {
+  type Failure
+  watch(edit self, budget: Budget) fails Self.Failure
+}
+
+type Unwatched {}
+
+Unwatched is Watcher {
+  fn watch(edit self, _budget: Budget) fails nothing {}
+}
+
+type Counter<W: Watcher> {
   program: read Program,
   method: Method,
   budget: Budget,
   tally: Tally,
-  next_turn: Turn?,
+  watcher: W,
 }
 
 // The inputs of a state, which have reached the instruction `at`. Each one of them has this chance.
@@ -62,52 +68,17 @@ type Run {
 // The ways out of a whole retry loop, for a path that enters it with a chance of 1.
 data Exits { paths: List<Path>, expected_bits: Fraction }
 
-// Tries the method that suits the recipe's size. If that's refused as too large, the other method
-// starts afresh, with a budget of its own.
-pub fn count_either_way(program: Program, budget: Budget) -> Count uses nothing {
-  // The answer is one whole count, and a mistake that the first method finds is final.
-  claim if succeeds { last count returned whole and identical(whole, result) }
-  claim if succeeds { count never failed Refusal { cause: :mistake, .. } }
-
-  count(program, usual_method(program), budget) catch first { count_after(first, program, budget) }
-}
-
-// Finishes an ordinary count, once the usual method has been refused.
-fn count_after(first: Refusal, program: Program, budget: Budget) -> Count {
-  if first.cause != :too_large { fail first }
-  count(program, usual_method(program).other(), budget) catch second {
-    fail if second.cause is :too_large { first } else { second }
-  }
-}
-
-fn usual_method(program: Program) -> Method {
-  if bits_drawn(program) <= small_recipe_bits { :enumeration } else { :intervals }
-}
-
-fn bits_drawn(program: Program) -> Int {
-  program.code.sum(instruction => if instruction.action is :draw(_, width) { width } else { 0 })
-}
-
 pub fn count(program: Program, method: Method, take budget: Budget) -> Count uses nothing {
-  count_with_turns(program, method, budget, none) catch Overtaken {} {
-    panic("only a count that gives turns is overtaken")
-  }
+  count_watched(program, method, budget, Unwatched {})
 }
 
-fn count_with_turns(
+pub fn count_watched<W: Watcher>(
   program: Program,
   method: Method,
   take budget: Budget,
-  next_turn: Turn?,
+  take watcher: W,
 ) -> Count {
-  var counter = Counter {
-    program,
-    method,
-    budget,
-    tally: Tally(program.outcomes.span()),
-    next_turn,
-  }
-
+  var counter = Counter { program, method, budget, tally: Tally(program.outcomes.span()), watcher }
   run = counter.run(0, program.code.size, State(program.slot_count, program.outcomes.item_count()))
   odds = (take counter.tally).odds(edit counter.budget)
   Count { odds, expected_bits: run.expected_bits, method }
@@ -215,7 +186,7 @@ fn Counter.cases(self, take path: Path, axis: Axis) -> Pending {
 fn Counter.follow(edit self, take first: Pending, edit run: Run) {
   var pending: List<Pending> = [first]
   while @next_path(edit pending) is some(taken) {
-    @offer_turn()
+    @watcher.watch(@budget)
     var path = taken
     loop {
       line = @program.code[path.at].line

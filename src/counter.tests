@@ -94,12 +94,6 @@ test "wherever the steps run out, the recipe is refused and no part of a count i
   }
 }
 
-test "a mistake is reported if only the second method gets as far as it" {
-  program = compiler.compile("results 0 to 4; return bits(16) * 6 >> 16")
-  expect count(program, :enumeration, Budget(10_000)) fails Refusal { cause: :too_large, .. }
-  expect count_either_way(program, Budget(10_000)) fails Refusal { cause: :mistake, .. }
-}
-
 test "an uncapped loop counts the inputs that it accepts" (method: Method) {
   source = "results 0 to 5; try forever \{ x = bits(8); reject if x >= 252 }; return x % 6"
   expect method.weights(source) == "42 42 42 42 42 42 of 252"
@@ -201,15 +195,6 @@ test "paths that reach the same order merge" (method: Method) {
     == "none"
 }
 
-test "a small recipe is enumerated, unless only intervals can count it" {
-  small = compiler.compile("results 0 to 5; return bits(16) % 6")
-  expect count_either_way(small, Budget()).method == :enumeration
-  expect count_either_way(small, Budget(10_000)).method == :intervals
-  expect count_either_way(small, Budget(100)) fails Refusal { cause: :too_large, .. }
-  wide = compiler.compile("results 0 to 5; return bits(17) % 6")
-  expect count_either_way(wide, Budget()).method == :intervals
-}
-
 test "a branch that `and` rules out for one pass of a `for` doesn't matter" (method: Method) {
   passes = "for i from 0 to 2 \{ if i > 0 and i < 3 \{ n = n + bits(i - 1) } }"
   expect method.weights("results 0 to 1; n = 0; {passes}; return n") == "1 1 of 2"
@@ -218,31 +203,4 @@ test "a branch that `and` rules out for one pass of a `for` doesn't matter" (met
 test "a capped loop whose tries draw well under 262,000 bits is counted" (method: Method) {
   source = "results 0 to 1; try 140_000 times \{ x = bits(1); reject if x } fallback \{}; return x"
   expect method.counted(source).odds.lowest_weight() == one
-}
-
-test "a race only uses intervals for a small recipe if they're quick" {
-  closed = compiler.compile("results 0 to 5; return bits(16) * 6 >> 16")
-  expect Race().count(closed, Budget()).method == :intervals
-  expect Race().count(closed, Budget(100)) fails Refusal { cause: :too_large, .. }
-  scrambled = compiler.compile("results 0 to 5; x = bits(16); return x * x % 6")
-  expect Race().count(scrambled, Budget()).method == :enumeration
-}
-
-const by_bits =
-  "results 0 to 40; x = 0; for i from 1 to 30 \{ x = (x * 2 + bits(1)) % 41 }; return x"
-
-test "a method that's far quicker takes the lead, and loses it when it can't count a value" {
-  var race = Race()
-  slow = compiler.compile(by_bits)
-  either = compiler.compile("results 0 to 0; for i from 1 to 17 \{ x = bits(1) }; return 0")
-  wide = compiler.compile("results 0 to 5; return bits(64) % 6")
-  expect [either, slow, either, wide, either].map(program => race.count(program, Budget()).method)
-    == [:intervals, :enumeration, :enumeration, :intervals, :intervals]
-}
-
-test "a method that's only a few times quicker takes the lead in a close race" {
-  var race = Race()
-  program = compiler.compile("results 0 to 5; return bits(8) % 6")
-  methods = List.filled_by(40, _ => race.count(program, Budget()).method)
-  expect methods.find(:intervals) == 12 and methods.count(method => method is :intervals) == 28
 }

@@ -3,6 +3,7 @@ import cli
 import io
 import system
 import ./budget { Budget }
+import ./choice
 import ./compiler
 import ./counter
 import ./number { Number }
@@ -87,7 +88,7 @@ fn run_once(program: Program, options: Options) -> Exit {
   count = if options.method is some(method) {
     counter.count(program, method, Budget(options.max_steps))
   } else {
-    counter.count_either_way(program, Budget(options.max_steps))
+    choice.count_either_way(program, Budget(options.max_steps))
   }
 
   io.with_stdout(add => {

@@ -93,6 +93,11 @@ fn successors(code: [Instruction], at: Size) -> List<Size> {
   }
 }
 
+// Adds up the widths of the draws, counting each loop's attempt once.
+pub fn Program.bits_drawn(self) -> Int {
+  @code.sum(instruction => if instruction.action is :draw(_, width) { width } else { 0 })
+}
+
 // Returns a line that may read the value which `slot` has just before instruction `from`.
 pub fn Program.line_that_reads(self, slot: Slot, from: Size) -> Int {
   var at = from

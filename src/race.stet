@@ -1,7 +1,11 @@
 // Chooses the method for each value of a sweep. Either one can take a thousand times the steps of
 // the other, and a recipe's size doesn't tell which. So one leads, and is interrupted to give the
 // other a turn, which starts afresh. Only the time depends on which of them leads.
-part of counter
+import ./budget { Budget }
+import ./choice { count_after, count_either_way, usual_method }
+import ./counter { Count, Method, Watcher, count, count_watched }
+import ./program { Program }
+import ./refusal { Refusal }
 
 // What a small recipe may waste on a short try by intervals, if it has no closed form.
 const trial_steps_per_input = 2
@@ -35,11 +39,13 @@ pub fn Race.count(edit self, program: Program, budget: Budget, needs_message: Bo
 
   // `count_after` only finishes a count that began in the ordinary way, with all of the steps.
   claim before count_after(first, _, steps) {
-    steps == budget and count_with_turns(_, usual_method(program), budget, _) failed Refusal(first)
+    steps == budget
+      and (lead(_, usual_method(program), budget, _) failed Refusal(first)
+        or count(_, usual_method(program), budget) failed first)
   }
 
   // Whichever method leads, the answer is one whole count.
-  claim if succeeds { count_with_turns returned result }
+  claim if succeeds { count_watched returned result }
 
   usual = usual_method(program)
   if usual is :enumeration and @favorite != :intervals {
@@ -48,7 +54,7 @@ pub fn Race.count(edit self, program: Program, budget: Budget, needs_message: Bo
 
   @values_raced += 1
   if @favorite == usual.other() { return @lead_with_favorite(program, budget, needs_message) }
-  count_with_turns(program, usual, budget, @first_turn(is_usual_leading: true)) catch e {
+  lead(program, usual, budget, @first_turn(is_usual_leading: true)) catch e {
     match e {
       Overtaken(_) => {
         @favorite = usual.other()
@@ -65,7 +71,7 @@ pub fn Race.count(edit self, program: Program, budget: Budget, needs_message: Bo
 
 // A small recipe with a closed form takes intervals far fewer steps than it has inputs.
 fn try_closed_form(program: Program, budget: Budget, needs_message: Bool) -> Count? {
-  trial = budget.at_most(trial_steps_per_input << bits_drawn(program))
+  trial = budget.at_most(trial_steps_per_input << program.bits_drawn())
   some(count(program, :intervals, trial)) catch e {
     if e.cause is :mistake and not needs_message { fail e }
     none
@@ -79,7 +85,7 @@ fn Race.lead_with_favorite(
   needs_message: Bool,
 ) -> Count {
   turn = @first_turn(is_usual_leading: false)
-  count_with_turns(program, usual_method(program).other(), budget, turn) catch e {
+  lead(program, usual_method(program).other(), budget, turn) catch e {
     if e is Refusal(found) and found.cause is :mistake and not needs_message { fail found }
     @favorite = none
     count_either_way(program, budget)
@@ -93,18 +99,29 @@ fn Race.first_turn(self, is_usual_leading: Bool) -> Turn {
   Turn { due: if is_usual_leading { 2000 } else { 500 } }
 }
 
-// A turn gets no more than the leader has left, so the two together fit in one budget's memory.
-fn Counter.offer_turn(edit self) {
-  turn = @next_turn else return
-  if @budget.spent() < turn.due { return }
-  if can_finish(@program, @method.other(), @budget.at_most(turn.steps)) { fail Overtaken {} }
-  @next_turn = Turn { due: 2 * turn.due, steps: 2 * turn.steps }
+fn lead(program: Program, leader: Method, budget: Budget, first_turn: Turn) -> Count {
+  claim before count_watched<Rival>(_, method, steps, _) { method == leader and steps == budget }
+
+  count_watched(program, leader, budget, Rival {
+    program,
+    method: leader.other(),
+    turn: first_turn,
+  })
 }
 
-fn can_finish(program: Program, method: Method, budget: Budget) -> Bool {
-  _ = count_with_turns(program, method, budget, none) catch Refusal(e) {
-    return e.cause is :mistake
-  }
+// The method that isn't leading, and its next turn.
+type Rival { program: read Program, method: Method, turn: Turn }
 
+Rival is Watcher {
+  // A turn gets no more than the leader has left, so the two together fit in one budget's memory.
+  fn watch(edit self, budget: Budget) fails Overtaken {
+    if budget.spent() < @turn.due { return }
+    if @can_finish(budget.at_most(@turn.steps)) { fail Overtaken {} }
+    @turn = Turn { due: 2 * @turn.due, steps: 2 * @turn.steps }
+  }
+}
+
+fn Rival.can_finish(self, budget: Budget) -> Bool {
+  _ = count(@program, @method, budget) catch e { return e.cause is :mistake }
   true
 }

@@ -1,9 +1,10 @@
 // Counts a recipe for each value of a constant, and finds the worst of them.
 import ./budget { Budget }
-import ./counter { Count, Method, Race }
+import ./counter { Count, Method }
 import ./figure { Figure }
 import ./number { Number }
 import ./program { Program }
+import ./race { Race }
 import ./refusal { Cause, Refusal }
 import ./template { Template }
 import ./value_list { is_rising }

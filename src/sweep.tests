@@ -3,6 +3,7 @@
 import random
 import sim
 import tasks
+import ./choice
 import ./compiler
 import ./generator { some_sketch }
 import ./ratio { Ratio, integer_of }
@@ -34,7 +35,7 @@ fn Case.alone(self, value: Int) -> Text {
   count = if @method is some(method) {
     counter.count(edited, method, Budget(@steps))
   } else {
-    counter.count_either_way(edited, Budget(@steps))
+    choice.count_either_way(edited, Budget(@steps))
   }
 
   report.summary(count, edited.outcomes)
