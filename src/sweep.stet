@@ -163,7 +163,7 @@ pub fn Job.sweep(self, values: [Number], keeps_rows: Bool) -> Sweep uses nothing
   // A value is only called refused if it was, and for that cause.
   claim if succeeds {
     every refused in result.refusals.all {
-      any Job.row(_, tried, _, _) failed reason {
+      any Job.row(_, tried, _) failed reason {
         tried == refused.value and reason.cause == refused.cause
       }
     }
@@ -191,9 +191,10 @@ pub fn Job.sweep(self, values: [Number], keeps_rows: Bool) -> Sweep uses nothing
         and every row in sweep.rows { row.value.value() <= values[at - 1].value() }
     }
 
-    row = @row(value, refusals.needs_message(), edit race) catch reason {
+    row = @row(value, edit race) catch reason {
       if not @keeps_going { fail reason }
       refusals.add(value, reason)
+      if not refusals.needs_message() { race.skip_messages() }
       continue
     }
 
@@ -208,9 +209,9 @@ pub fn Job.sweep(self, values: [Number], keeps_rows: Bool) -> Sweep uses nothing
   Sweep { ..sweep, refusals }
 }
 
-fn Job.row(self, value: Number, needs_message: Bool, edit race: Race) -> Row {
+fn Job.row(self, value: Number, edit race: Race) -> Row {
   claim if succeeds { result.value == value }
-  claim before Job.count(_, compiled, _, _) {
+  claim before Job.count(_, compiled, _) {
     last Template.compile(_, value) returned edited and identical(edited, compiled)
   }
 
@@ -223,7 +224,7 @@ fn Job.row(self, value: Number, needs_message: Bool, edit race: Race) -> Row {
       and result.bits == :finite(count.expected_bits)
   }
 
-  count = @count(@template.compile(value), needs_message, edit race) catch e {
+  count = @count(@template.compile(value), edit race) catch e {
     fail e.about(@template.describe(value))
   }
 
@@ -236,7 +237,7 @@ fn Job.row(self, value: Number, needs_message: Bool, edit race: Race) -> Row {
   }
 }
 
-fn Job.count(self, program: Program, needs_message: Bool, edit race: Race) -> Count {
+fn Job.count(self, program: Program, edit race: Race) -> Count {
   if @method is some(method) { return counter.count(program, method, @budget) }
-  race.count(program, @budget, needs_message)
+  race.count(program, @budget)
 }
