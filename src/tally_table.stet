@@ -15,10 +15,11 @@ fn Tally.table_steps(self, total: Number, budget: Budget) -> Size? {
     steps = steps.add(lap.size().next().mul(Number(lap.steps() + adding_steps)))
   }
 
-  if budget.covers(steps) { small(steps) } else { none }
+  if budget.covers(steps) { as_int(steps) } else { none }
 }
 
-fn small(n: Number) -> Int {
+// Converts a position in a table, its size or its cost, all of which the budget bounds.
+fn as_int(n: Number) -> Int {
   n.to_int() else panic("a table is no larger than its budget")
 }
 
@@ -47,12 +48,12 @@ fn Tally.classes_by_table(self, total: Number) -> List<Class> {
 fn Tally.weights(self, total: Number) -> List<Number> {
   sets = @solid.map((span, chance) => (Stripes { span }, chance))
     + @striped.map(((span, pattern), chance) => (Stripes { span, pattern }, chance))
-  var weights = List.filled(small(@results.size()), zero)
+  var weights = List.filled(as_int(@results.size()), zero)
   for period, alike in sets.group_by(((members, _)) => period_of(members)) {
     // Each entry starts as how much more these sets give it than the result a period before.
     var added = List.filled(weights.size, zero)
     for (members, chance) in alike { @mark_ends(edit added, members, chance.out_of(total)) }
-    stride = small(period.min(@results.size()))
+    stride = as_int(period.min(@results.size()))
     for at in 0..weights.size {
       if at >= stride { added[at] = added[at].add(added[at - stride]) }
       weights[at] = weights[at].add(added[at])
@@ -71,7 +72,7 @@ fn Tally.mark_ends(self, edit changes: List<Number>, members: Stripes, weight: N
     past = first.add(members.span.end.sub(first).ceil_div(period).mul(period))
     for (result, change) in [(first, weight), (past, weight.neg())] {
       if not @results.has(result) { continue }
-      at = small(result.sub(@results.first))
+      at = as_int(result.sub(@results.first))
       changes[at] = changes[at].add(change)
     }
 
