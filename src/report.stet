@@ -4,15 +4,10 @@ import ./fraction { Fraction }
 import ./number { Number, one }
 import ./odds { Odds }
 import ./outcomes { Outcomes }
+import ./verdict { Verdict }
 
 // How many of the results that tie for most or least likely are named.
 const examples_shown = 6
-
-pub fn verdict(odds: Odds) -> Str {
-  claim result == if odds.favors_none() { "uniform" } else { "biased" }
-
-  if odds.is_uniform() { "uniform" } else { "biased" }
-}
 
 pub fn summary(count: Count, outcomes: Outcomes) -> Text {
   claim result.starts_with(
@@ -35,7 +30,7 @@ pub fn summary(count: Count, outcomes: Outcomes) -> Text {
 
   odds = count.odds
   """
-    verdict        {verdict(odds)}
+    verdict        {Verdict.of_count(odds.is_uniform()).name}
     results        {outcomes.describe()}
     counted by     {count.method.title}
     total weight   {odds.total}

@@ -8,6 +8,7 @@ import ./race { Race }
 import ./refusal { Cause, Refusal }
 import ./template { Template }
 import ./value_list { is_rising }
+import ./verdict { Verdict }
 
 const refusals_explained = 6
 
@@ -120,8 +121,6 @@ fn Sweep.add(edit self, row: Row, keeps_rows: Bool) {
   if row.ratio.is_above(@worst_ratio.ratio) { @worst_ratio = row }
   if row.bits.is_above(@most_bits.bits) { @most_bits = row }
 }
-
-pub type Verdict = uniform | biased | undecided
 
 pub fn Sweep.verdict(self) -> Verdict {
   claim (result is :biased) == any row in @rows { not row.is_uniform }

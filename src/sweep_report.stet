@@ -3,6 +3,7 @@ import ./figure { Figure }
 import ./number { Number }
 import ./span { Span }
 import ./sweep { Refused, Row, Sweep }
+import ./verdict { Verdict }
 
 const runs_shown = 6
 
@@ -50,11 +51,7 @@ fn refused_line(refused: Refused) -> Text {
 
 fn line(row: Row) -> Text {
   figures = "{row.distance.exact()}\t{row.ratio.exact()}\t{row.bits.exact()}"
-  "{row.value}\t{verdict(row.is_uniform)}\t{figures}\n"
-}
-
-fn verdict(is_uniform: Bool) -> Str {
-  if is_uniform { "uniform" } else { "biased" }
+  "{row.value}\t{Verdict.of_count(row.is_uniform).name}\t{figures}\n"
 }
 
 fn worst(name: Str, row: Row, figure: Figure) -> Text {
