@@ -51,23 +51,7 @@ pub fn Fraction.reduced(self) -> Fraction {
   Fraction(@numerator.div(divisor), @denominator.div(divisor))
 }
 
-// Returns the fraction in its lowest terms, followed by its decimal form unless it's whole.
-pub fn Fraction.describe(self) -> Text {
-  claim if @reduced() returns lowest {
-    (numerator, denominator) = (lowest.numerator.value(), lowest.denominator.value())
-    if denominator == 1 {
-      result == signed_decimal(numerator)
-    } else {
-      result.starts_with(signed_decimal(numerator) + "/" + signed_decimal(denominator) + " (")
-    }
-  }
-
-  lowest = @reduced()
-  if lowest.denominator == one { return "{lowest.numerator}" }
-  "{lowest.numerator}/{lowest.denominator} ({lowest.decimal()})"
-}
-
-// Returns the fraction in its lowest terms, with no decimal.
+// Returns the fraction in its lowest terms.
 pub fn Fraction.exact(self) -> Text {
   claim if @reduced() returns lowest {
     (numerator, denominator) = (lowest.numerator.value(), lowest.denominator.value())
@@ -78,9 +62,24 @@ pub fn Fraction.exact(self) -> Text {
     }
   }
 
+  @reduced().written()
+}
+
+// Returns the exact fraction, followed by its decimal form unless it's whole.
+pub fn Fraction.describe(self) -> Text {
+  claim if @reduced().denominator.value() == 1 {
+    result == @exact()
+  } else {
+    result.starts_with(@exact() + " (")
+  }
+
   lowest = @reduced()
-  if lowest.denominator == one { return "{lowest.numerator}" }
-  "{lowest.numerator}/{lowest.denominator}"
+  exact = lowest.written()
+  if lowest.denominator == one { exact } else { "{exact} ({lowest.decimal()})" }
+}
+
+fn Fraction.written(self) -> Text {
+  if @denominator == one { "{@numerator}" } else { "{@numerator}/{@denominator}" }
 }
 
 const significant_digits = 6
