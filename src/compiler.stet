@@ -5,7 +5,7 @@ import ./operators { Operator, max_bits }
 import ./outcomes { Outcomes, max_items }
 import ./program { Action, Instruction, Operand, Program, Retry, Slot, result_slot }
 import ./recipe { Declaration, Range, Statement }
-import ./refusal { Refusal, mistake, too_large }
+import ./refusal { mistake, refusing_too_deep, too_large }
 
 // These two limits bound the table of live slots, which has an entry for each pair.
 const max_instructions = 20_000
@@ -32,13 +32,8 @@ pub fn compile(source: Str) -> Program { compile_parsed(recipe.parse(source)) }
 
 pub fn compile_parsed(parsed: recipe.Recipe) -> Program {
   var compiler = Compiler { is_shuffle: parsed.declaration is :shuffle(_) }
-  outcomes = compiler.add_recipe(parsed) catch e {
-    problem = match e {
-      Refusal(refusal) => refusal
-      TooDeep(_) => mistake("this is nested too deeply")
-    }
-
-    fail problem.at(compiler.line)
+  outcomes = refusing_too_deep(() => compiler.add_recipe(parsed)) catch e {
+    fail e.at(compiler.line)
   }
 
   compiled = Program(outcomes, compiler.code, compiler.slot_names.size)

@@ -1,5 +1,6 @@
 // Parses a whole recipe: its constants, the results that it's meant to have, and its statements.
 import ./expression { Expression, parse_expression, parse_name }
+import ./refusal { refusing_too_deep }
 import ./tokens { Tokens }
 
 pub data Recipe { constants: Block, declaration: Declaration, declared_at: Int, body: Block }
@@ -27,7 +28,7 @@ pub data Range { name: Text, first: Expression, last: Expression, is_downward: B
 
 pub fn parse(source: Str) -> Recipe {
   var input = Tokens(source)
-  parse_recipe(edit input) catch TooDeep {} { fail input.mistake("this is nested too deeply") }
+  refusing_too_deep(() => parse_recipe(edit input)) catch e { fail e.at(input.line()) }
 }
 
 fn parse_recipe(edit input: Tokens) -> Recipe {

@@ -12,6 +12,11 @@ pub fn too_large(reason: Str) -> Refusal {
   Refusal { cause: :too_large, message: "too large to count: {reason}" }
 }
 
+// Runs a parser or a compiler, and calls it a mistake if that passes one of its `max_depth` limits.
+pub fn refusing_too_deep<T>(work: fn() -> T fails Refusal | TooDeep) -> T {
+  work() catch TooDeep {} { fail mistake("this is nested too deeply") }
+}
+
 // Blames a line of the recipe, unless one is blamed already.
 pub fn Refusal.at(take self, line: Int) -> Refusal { Refusal { ..self, line: @line else line } }
 

@@ -2,7 +2,7 @@
 import ./compiler
 import ./expression { parse_expression }
 import ./number { Number, Whole }
-import ./refusal { Refusal, mistake, too_large }
+import ./refusal { Refusal, mistake, refusing_too_deep, too_large }
 import ./span { Span }
 import ./tokens { Tokens }
 
@@ -98,13 +98,8 @@ fn add_rest(edit values: List<Number>, span: Span) {
 }
 
 pub fn parse_value(text: Str) -> Number {
-  evaluate(text) catch e {
-    problem = match e {
-      Refusal(refused) => Refusal { ..refused, line: none }
-      TooDeep(_) => mistake("this is nested too deeply")
-    }
-
-    fail problem.about("--for: `{text}`")
+  refusing_too_deep(() => evaluate(text)) catch e {
+    fail Refusal { ..e, line: none }.about("--for: `{text}`")
   }
 }
 
