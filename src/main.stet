@@ -106,17 +106,18 @@ fn run_sweep(take template: Template, values: [Number], options: Options) -> Exi
   // It only exits with 0 if every value was counted, and is uniform.
   claim if succeeds {
     any sweep_report.summary(swept, _, _, _) returned _ {
-      all_counted = swept.rows.map(row => row.value) == values
+      all_counted = swept.found.rows.map(row => row.value) == values
       (all_counted or options.keep_going)
-        and (result is :uniform) == (all_counted and every row in swept.rows { row.is_uniform })
-        and (result is :biased) == any row in swept.rows { not row.is_uniform }
+        and (result is :uniform)
+          == (all_counted and every row in swept.found.rows { row.is_uniform })
+        and (result is :biased) == any row in swept.found.rows { not row.is_uniform }
     }
   }
 
   // Each value is in just one of the lists that are reported.
   claim before sweep_report.summary(swept, _, listed, _) {
     listed == values
-      and is_permutation(swept.uniform + swept.biased + swept.refusals.values(), values)
+      and is_permutation(swept.found.uniform + swept.found.biased + swept.refusals.values(), values)
   }
 
   // Nothing is printed until the whole sweep has been finished.

@@ -1,8 +1,9 @@
 // Writes up a sweep for a person to read.
 import ./figure { Figure }
+import ./findings { Row }
 import ./number { Number }
 import ./span { Span }
-import ./sweep { Refused, Row, Sweep }
+import ./sweep { Refused, Sweep }
 import ./verdict { Verdict }
 
 const runs_shown = 6
@@ -14,15 +15,16 @@ pub fn summary(sweep: Sweep, name: Str, values: [Number], keeps_going: Bool) -> 
     :undecided => "verdict        undecided\n"
   })
 
+  found = sweep.found
   refused = if keeps_going { "\nrefused for    {describe(sweep.refusals.values())}" } else { "" }
   """
     verdict        {sweep.verdict().name}
     {"values of {name}".pad_end(14)} {describe(values)}
-    uniform for    {describe(sweep.uniform)}
-    biased for     {describe(sweep.biased)}{refused}
-    worst distance {worst(name, sweep.worst_distance, sweep.worst_distance.distance)}
-    worst ratio    {worst(name, sweep.worst_ratio, sweep.worst_ratio.ratio)}
-    most bits      {worst(name, sweep.most_bits, sweep.most_bits.bits)}
+    uniform for    {describe(found.uniform)}
+    biased for     {describe(found.biased)}{refused}
+    worst distance {worst(name, found.worst_distance, found.worst_distance.distance)}
+    worst ratio    {worst(name, found.worst_ratio, found.worst_ratio.ratio)}
+    most bits      {worst(name, found.most_bits, found.most_bits.bits)}
 
     """
 }
@@ -30,7 +32,7 @@ pub fn summary(sweep: Sweep, name: Str, values: [Number], keeps_going: Bool) -> 
 // Gives the lines of `--each`, with the refused values in their places among the counted ones.
 pub fn list_values<E>(sweep: Sweep, add: fn([u8]) fails E) {
   var refused = sweep.refusals.all[..]
-  for row in sweep.kept {
+  for row in sweep.found.kept {
     below = refused.partition_point(other => other.value.is_below(row.value))
     for other in refused[..below] { add(refused_line(other)) }
     refused = refused[below..]
