@@ -40,7 +40,7 @@ pub fn Region.set(edit self, slot: Slot, take value: Value) { @values[slot] = va
 
 // Adds a source, and returns the value of its input.
 pub fn Region.draw(edit self, take inputs: Span) -> Value {
-  require not inputs.is_empty()
+  proved require not inputs.is_empty()
 
   @sources.push(Stripes { span: inputs })
   Value.along(@sources.size - 1)
