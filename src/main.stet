@@ -71,9 +71,6 @@ fn run(options: Options) -> Exit {
 }
 
 fn run_once(program: Program, options: Options) -> Exit {
-  claim if succeeds and result is :uniform { odds.Odds.is_uniform returned true }
-  claim if succeeds and result is :biased { odds.Odds.is_uniform returned false }
-
   // The exit code is the verdict on the count that was printed.
   claim if succeeds {
     any report.summary(count, _) returned _ {

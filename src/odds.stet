@@ -56,11 +56,6 @@ spec fn classes_with(classes: [Class], n: Int) -> Int {
   classes.count(class => class.members.holds(n))
 }
 
-// Sums the differences between each result's chance and its fair share, times `count * total`.
-spec fn gap_sum(classes: [Class], count: Int, total: Int) -> Int {
-  classes.sum(class => gap(class.weight.value() * count, total) * class.size.value())
-}
-
 spec fn gap(a: Int, b: Int) -> Int { max(a - b, b - a) }
 
 // A result's chance is its weight out of `total`.
@@ -150,58 +145,51 @@ pub proof fn Odds.weights_add_up(self) {
 
 pub fn Odds.is_uniform(self) -> Bool {
   claim result == @favors_none()
-  claim result == every class in @classes { class.weight.value() == @classes[0].weight.value() }
 
   // Under a verdict of uniform, no result is favored: each has exactly its share of the total.
   claim if result {
-    every class in @classes {
-      class.weight.value() * result_count(@classes) == @total.value()
+    every n in @results.first.value()..@results.end.value() {
+      @weight_at(n) * @results.numbers().size == @total.value()
     }
   }
 
+  proof @same_weights()
   proof equal_weights(@classes, @classes[0].weight.value())
   not @lowest_weight().is_below(@highest_weight())
 }
 
-proof fn equal_weights(classes: [Class], weight: Int) {
-  claim if (every class in classes { class.weight.value() == weight }) {
-    input_count(classes) == weight * result_count(classes)
-  }
-
-  if classes.size > 0 { equal_weights(classes[..classes.size - 1], weight) }
-}
-
 pub fn Odds.lowest_weight(self) -> Number {
-  claim every class in @classes { result.value() <= class.weight.value() }
-  claim any class in @classes { class.weight == result }
   claim @is_lowest(result.value())
 
-  proof @same_weights()
   var lowest = @classes[0].weight
   for class in @classes { lowest = lowest.min(class.weight) }
 
+  // It's the lowest of the classes' weights, which are just those of the results.
+  prove every class in @classes { lowest.value() <= class.weight.value() }
+  prove any class in @classes { class.weight == lowest }
+  proof @same_weights()
   lowest
 }
 
 pub fn Odds.highest_weight(self) -> Number {
-  claim every class in @classes { class.weight.value() <= result.value() }
-  claim any class in @classes { class.weight == result }
   claim @is_highest(result.value())
 
-  proof @same_weights()
   var highest = @classes[0].weight
   for class in @classes { highest = highest.max(class.weight) }
 
+  // It's the highest of the classes' weights, which are just those of the results.
+  prove every class in @classes { class.weight.value() <= highest.value() }
+  prove any class in @classes { class.weight == highest }
+  proof @same_weights()
   highest
 }
 
 // Returns the total variation distance from uniform, which is half the sum of the differences
 // between each result's chance and its fair share.
 pub fn Odds.distance(self) -> Fraction {
-  claim result.numerator.value() == gap_sum(@classes, result_count(@classes), @total.value())
-  claim result.denominator.value() == 2 * result_count(@classes) * @total.value()
   claim result.numerator.value()
     == @results.numbers().sum(n => gap(@weight_at(n) * @results.numbers().size, @total.value()))
+  claim result.denominator.value() == 2 * @results.numbers().size * @total.value()
 
   count = @results.size()
   proof @sum_by_weight(weight => gap(weight * count.value(), @total.value()))

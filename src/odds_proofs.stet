@@ -7,6 +7,19 @@ spec fn input_count(classes: [Class]) -> Int {
   classes.sum(class => class.size.value() * class.weight.value())
 }
 
+// Sums the differences between each result's chance and its fair share, times `count * total`.
+spec fn gap_sum(classes: [Class], count: Int, total: Int) -> Int {
+  classes.sum(class => gap(class.weight.value() * count, total) * class.size.value())
+}
+
+proof fn equal_weights(classes: [Class], weight: Int) {
+  claim if (every class in classes { class.weight.value() == weight }) {
+    input_count(classes) == weight * result_count(classes)
+  }
+
+  if classes.size > 0 { equal_weights(classes[..classes.size - 1], weight) }
+}
+
 // Each class comes before all the later ones if it comes before the next.
 proof fn all_in_order(classes: [Class]) {
   require every class in classes {

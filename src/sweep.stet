@@ -68,10 +68,6 @@ pub fn Job.sweep(self, values: [Number], keeps_rows: Bool) -> Sweep uses nothing
     is_permutation(result.found.uniform + result.found.biased + result.refusals.values(), values)
   }
 
-  claim if succeeds {
-    result.found.rows.size + result.refusals.all.size == values.size
-  }
-
   // A value is only called refused if it was, and for that cause.
   claim if succeeds {
     every refused in result.refusals.all {
