@@ -1,8 +1,7 @@
 // Codes that are put together a digit at a time. README.md says that the default budget covers
 // about a million results, so these are counted with their share of it, and checked digit by digit.
-import ./budget { Budget, default_steps }
-import ./compiler
-import ./counter
+import ./budget { default_steps }
+import ./helpers { counted }
 import ./number { Number, one, power_of_two }
 
 // Each digit is the remainder of a draw of `width` bits.
@@ -40,7 +39,7 @@ fn Code.weight_of(self, result: Int) -> Number {
 fn Code.check(self, order: Order) {
   result_count = @base.pow(@length)
   steps = default_steps / 1_000_000 * result_count
-  odds = counter.count(compiler.compile(@source(order)), :intervals, Budget(steps)).odds
+  odds = counted(@source(order), :intervals, steps).odds
   expect odds.total == power_of_two(@width * @length)
   for result in 0..result_count { expect odds.weight_of(Number(result)) == @weight_of(result) }
 }

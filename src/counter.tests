@@ -1,12 +1,11 @@
 import ./compiler
+import ./helpers { complaint, counted }
 
-fn Method.counted(self, source: Str, steps: Size = 10_000_000) -> Count {
-  count(compiler.compile(source), self, Budget(steps))
-}
+const max_steps = 10_000_000
 
 // Returns the weights of the results, in order, and their total.
 fn Method.weights(self, source: Str) -> Text {
-  odds = @counted(source).odds
+  odds = counted(source, self, max_steps).odds
   var text = "", result = odds.results.first
   while odds.results.has(result) {
     text.add("{odds.weight_of(result)} ")
@@ -16,11 +15,12 @@ fn Method.weights(self, source: Str) -> Text {
   "{text}of {odds.total}"
 }
 
-fn Method.bits_used(self, source: Str) -> Text { @counted(source).expected_bits.describe() }
+fn Method.bits_used(self, source: Str) -> Text {
+  counted(source, self, max_steps).expected_bits.describe()
+}
 
-fn Method.complaint(self, source: Str, steps: Size = 1_000_000) -> Text {
-  _ = @counted(source, steps) catch e { return "{e}" }
-  "none"
+fn Method.refusal(self, source: Str, steps: Size = 1_000_000) -> Text {
+  complaint(text => counted(text, self, steps), source)
 }
 
 test "counts the inputs behind each result" (method: Method) {
@@ -43,15 +43,15 @@ test "bits that only some inputs draw are counted for just those" (method: Metho
 
 test "anything but 0 is true, whether or not it's a constant" (method: Method) {
   condition = each("-1", "2", "2 ** 64", "bits(1) - 2", "bits(1) + 1 << 64")
-  expect method.counted("results 1 to 1; if {condition} \{ return 1 }; return 0").odds.is_uniform()
+  source = "results 1 to 1; if {condition} \{ return 1 }; return 0"
+  expect counted(source, method, max_steps).odds.is_uniform()
 }
 
 test "a recipe that goes wrong on one input gets no verdict" (method: Method) {
-  expect method.complaint("results 0 to 6\nreturn bits(3)")
+  expect method.refusal("results 0 to 6\nreturn bits(3)")
     == "line 2: this can return 7, but the results are 0 to 6"
-  expect method.complaint("results 0 to 9\nreturn 9 / bits(8)")
-    == "line 2: a division can be by zero"
-  expect method.complaint("results 0 to 1\nif bits(8) \{ return 0 }")
+  expect method.refusal("results 0 to 9\nreturn 9 / bits(8)") == "line 2: a division can be by zero"
+  expect method.refusal("results 0 to 1\nif bits(8) \{ return 0 }")
     == "line 2: the recipe can end without returning a result"
 }
 
@@ -62,9 +62,9 @@ test "a fault that no input reaches doesn't matter" (method: Method) {
 
 test "a recipe that takes too many steps is refused" (method: Method) {
   line = if method is :enumeration { 2 } else { 3 }  // Intervals get as far as the product.
-  expect method.complaint("results 0 to 1\nx = bits(64)\nreturn x * x % 2")
+  expect method.refusal("results 0 to 1\nx = bits(64)\nreturn x * x % 2")
     == "line {line}: too large to count: 18446744073709551616 cases would have to be tried one by one"
-  expect method.complaint("results 0 to 1\nx = bits(8); return x * x % 2", steps: 600)
+  expect method.refusal("results 0 to 1\nx = bits(8); return x * x % 2", steps: 600)
     == "line 2: too large to count: it takes more than 600 steps"
 }
 
@@ -98,7 +98,7 @@ test "an uncapped loop counts the inputs that it accepts" (method: Method) {
   source = "results 0 to 5; try forever \{ x = bits(8); reject if x >= 252 }; return x % 6"
   expect method.weights(source) == "42 42 42 42 42 42 of 252"
   expect method.bits_used(source) == "512/63 (about 8.12698)"
-  expect method.complaint("results 0 to 5\ntry forever \{ reject if bits(3) < 8 }")
+  expect method.refusal("results 0 to 5\ntry forever \{ reject if bits(3) < 8 }")
     == "line 2: this loop can reject every attempt, and never end"
 }
 
@@ -112,19 +112,19 @@ test "a capped loop's fallback is in the odds" (method: Method) {
   expect method.weights(capped_die(2, "return bits(1) + 4")) == "20 20 20 20 24 24 of 128"
   expect method.bits_used(capped_die(2, "x = 0")) == "15/4 (3.75)"
   expect method.bits_used(capped_die(2, "return bits(1) + 4")) == "61/16 (3.8125)"
-  expect method.complaint(capped_die(2, ""))
+  expect method.refusal(capped_die(2, ""))
     == "line 1: this can return 6, but the results are 0 to 5"
 }
 
 test "a fallback that's all but unreachable is still a bias" (method: Method) {
-  odds = method.counted(capped_die(1000, "x = 0")).odds
+  odds = counted(capped_die(1000, "x = 0"), method, max_steps).odds
   expect not odds.is_uniform()
   expect odds.distance().reduced() == Fraction(Number(5), power_of_two(2001).mul(Number(3)))
 }
 
 test "a fair fallback keeps a capped loop uniform" (method: Method) {
-  expect method.counted(capped_die(3, "try forever \{ x = bits(4); reject if x > 5 }")).odds
-    .is_uniform()
+  source = capped_die(3, "try forever \{ x = bits(4); reject if x > 5 }")
+  expect counted(source, method, max_steps).odds.is_uniform()
 }
 
 test "a loop can depend on an earlier draw, and keeps the values that it doesn't read" (
@@ -175,7 +175,7 @@ test "tells Fisher and Yates's shuffle from its well-known mistakes" (method: Me
   expect method.weights(shuffle(3, "2 down to 1", "i + 1")) == "1 1 1 1 1 1 of 6"
   expect method.weights(shuffle(3, "0 to 2", "3")) == "4 5 5 5 4 4 of 27"
   expect method.weights(shuffle(3, "2 down to 1", "i")) == "0 0 0 1 1 0 of 2"
-  expect method.complaint(shuffle(3, "2 down to 1", "i + 2"))
+  expect method.refusal(shuffle(3, "2 down to 1", "i + 2"))
     == "line 3: this can swap position 3, but the positions are 0 to 2"
 }
 
@@ -191,7 +191,7 @@ test "what comes straight after an attempt's last `reject` is only done once it'
 }
 
 test "paths that reach the same order merge" (method: Method) {
-  expect method.complaint(shuffle(4, "0 to 3", "4") + "\nfor i from 1 to 100 \{ swap 0, bits(2) }")
+  expect method.refusal(shuffle(4, "0 to 3", "4") + "\nfor i from 1 to 100 \{ swap 0, bits(2) }")
     == "none"
 }
 
@@ -202,5 +202,5 @@ test "a branch that `and` rules out for one pass of a `for` doesn't matter" (met
 
 test "a capped loop whose tries draw well under 262,000 bits is counted" (method: Method) {
   source = "results 0 to 1; try 140_000 times \{ x = bits(1); reject if x } fallback \{}; return x"
-  expect method.counted(source).odds.lowest_weight() == one
+  expect counted(source, method, max_steps).odds.lowest_weight() == one
 }

@@ -1,13 +1,10 @@
+import ./helpers { complaint }
+
 fn parsed(source: Str) -> Expression {
   var input = Tokens(source)
   expression = parse_expression(edit input)
   input.demand("\n")
   expression
-}
-
-fn complaint(source: Str) -> Text {
-  _ = parsed(source) catch e { return "{e}" }
-  "none"
 }
 
 test "operators bind as they do in Python" {
@@ -66,7 +63,7 @@ test "an expression is refused unless C and Python read it alike, and then it's 
         if has_chain(words) {
           expect parsed(source) fails Refusal { cause: :mistake, .. }
         } else if reading != grouped(words, c_levels) {
-          expect complaint(source).contains("add parentheses")
+          expect complaint(parsed, source).contains("add parentheses")
         } else {
           expect parsed(source) == parsed(place.replace("_", reading))
         }
@@ -83,16 +80,18 @@ test "numbers can be written in three bases" {
 }
 
 test "what could be misread is refused" {
-  expect complaint("2^32") == "line 1: `^` is ambiguous: write `**` for a power, or `xor`"
-  expect complaint("0 <= x < 6") == "line 1: join two comparisons with `and`"
-  expect complaint("017") == "line 1: `017` would be octal in C, so leave out the leading zero"
+  expect complaint(parsed, "2^32") == "line 1: `^` is ambiguous: write `**` for a power, or `xor`"
+  expect complaint(parsed, "0 <= x < 6") == "line 1: join two comparisons with `and`"
+  expect complaint(parsed, "017")
+    == "line 1: `017` would be octal in C, so leave out the leading zero"
 }
 
 test "a mistake says what was expected" {
-  expect complaint("1 +") == "line 1: expected a number or a name, but found the end of the line"
-  expect complaint("bits 8") == "line 1: expected `(`, but found `8`"
-  expect complaint("12ab") == "line 1: expected a number, but found `12ab`"
-  expect complaint("0x") == "line 1: expected a number, but found `0x`"
-  expect complaint("a × b") == "line 1: unexpected character U+00D7"
+  expect complaint(parsed, "1 +")
+    == "line 1: expected a number or a name, but found the end of the line"
+  expect complaint(parsed, "bits 8") == "line 1: expected `(`, but found `8`"
+  expect complaint(parsed, "12ab") == "line 1: expected a number, but found `12ab`"
+  expect complaint(parsed, "0x") == "line 1: expected a number, but found `0x`"
+  expect complaint(parsed, "a × b") == "line 1: unexpected character U+00D7"
   expect parsed("(".repeat(5000)) fails TooDeep {}
 }

@@ -1,12 +1,14 @@
 // Compares the counter with a slow model, which runs a made-up recipe on every string of bits. The
 // model has its own syntax tree and its own arithmetic, and calls none of the program's code.
 import random
-import ./budget { Budget }
 import ./compiler
 import ./counter { Count, Method }
 import ./fraction { Fraction }
+import ./helpers { counted, from_i128 }
 import ./number { Number }
 import ./refusal { Refusal }
+
+const max_steps = 5_000_000
 
 type Formula = x | y | shared | constant(Int) | operation(Text, Formula, Formula)
 
@@ -196,12 +198,8 @@ fn some_sketch(seed: Int) -> Sketch {
   }
 }
 
-fn exact(n: i128) -> Number {
-  Number.parse("{n}", 10) else panic("an i128 prints as digits")
-}
-
 fn Fraction.equals(self, numerator: i128, denominator: i128) -> Bool {
-  @numerator.mul(exact(denominator)) == @denominator.mul(exact(numerator))
+  @numerator.mul(from_i128(denominator)) == @denominator.mul(from_i128(numerator))
 }
 
 fn check_count(count: Count, model: Tallies, first: i128, last: i128) {
@@ -209,7 +207,7 @@ fn check_count(count: Count, model: Tallies, first: i128, last: i128) {
   total = model.inputs.values().sum()
   expect count.expected_bits.equals(model.bits_read, total)
   for result, inputs in model.inputs {
-    expect Fraction(odds.weight_of(exact(result)), odds.total).equals(inputs, total)
+    expect Fraction(odds.weight_of(from_i128(result)), odds.total).equals(inputs, total)
   }
 
   size = last - first + 1
@@ -229,14 +227,14 @@ fn check_count(count: Count, model: Tallies, first: i128, last: i128) {
   for (weight, inputs) in [(odds.highest_weight(), most), (odds.lowest_weight(), least)] {
     expect Fraction(weight, odds.total).equals(inputs, total)
     tied = model.inputs.filter((_, each) => each == inputs).keys().sorted()
-    expect odds.count_with(weight) == exact(if inputs == 0 { missing } else { tied.size })
+    expect odds.count_with(weight) == from_i128(if inputs == 0 { missing } else { tied.size })
     examples = if inputs == 0 {
       first_missing(model, first, last)
     } else {
       copy tied.first_items(4)
     }
 
-    expect odds.first_with(weight, 4) == examples.map(exact)
+    expect odds.first_with(weight, 4) == examples.map(from_i128)
   }
 }
 
@@ -250,26 +248,30 @@ fn first_missing(model: Tallies, first: i128, last: i128) -> List<i128> {
   found
 }
 
-fn counted(source: Str, method: Method) -> Count {
-  counter.count(compiler.compile(source), method, Budget(5_000_000))
-}
-
 fn check_sketch(sketch: Sketch, method: Method) {
   model = sketch.run_on_every_input() else {
-    expect counted(sketch.source(-(i128(1) << 120), i128(1) << 120), method) fails Refusal {
-      cause: :mistake,
-      ..,
-    }
+    expect counted(
+      sketch.source(-(i128(1) << 120), i128(1) << 120),
+      method,
+      max_steps,
+    ) fails Refusal { cause: :mistake, .. }
 
     return
   }
 
   first = model.inputs.keys().min() else 0
   last = model.inputs.keys().max() else 0
-  check_count(counted(sketch.source(first, last), method), model, first, last)
+  check_count(counted(sketch.source(first, last), method, max_steps), model, first, last)
   if first < last {
-    expect counted(sketch.source(first + 1, last), method) fails Refusal { cause: :mistake, .. }
-    expect counted(sketch.source(first, last - 1), method) fails Refusal { cause: :mistake, .. }
+    expect counted(sketch.source(first + 1, last), method, max_steps) fails Refusal {
+      cause: :mistake,
+      ..,
+    }
+
+    expect counted(sketch.source(first, last - 1), method, max_steps) fails Refusal {
+      cause: :mistake,
+      ..,
+    }
   }
 }
 
@@ -306,7 +308,7 @@ test "shuffles agree with the model" (swaps: List<Swap>, method: Method) {
     inputs.increment("[{order.map(item => "{item}").join(" ")}]")
   }
 
-  odds = counted(source, method).odds
+  odds = counted(source, method, max_steps).odds
   expect odds.total == Number(orders.size)
   for rank in 0..24 {
     name = compiler.compile(source).outcomes.name_of(Number(rank))

@@ -1,18 +1,16 @@
 // Compares the counter with the interpreter, on made-up recipes that use all of the notation.
-import ./budget { Budget }
 import ./compiler
 import ./counter { Count, Method }
 import ./fraction { Fraction }
 import ./generator { some_sketch }
+import ./helpers { counted }
 import ./interpreter { Answer, Fault, TooLong, interpret }
 import ./number { Number }
 import ./ratio { Ratio, ratio_of, whole }
 import ./refusal { Refusal }
 import ./syntax { Sketch }
 
-fn counted(source: Str, method: Method) -> Count {
-  counter.count(compiler.compile(source), method, Budget(20_000_000))
-}
+const max_steps = 20_000_000
 
 // Returns the orders of some items, in dictionary order.
 fn orders(items: [Int]) -> List<List<Int>> {
@@ -34,21 +32,22 @@ fn check_count(count: Count, answer: Answer, outcomes: [List<Int>]) {
 fn check_sketch(sketch: Sketch, method: Method) -> Bool {
   answer = interpret(sketch) catch e {
     if e is TooLong(_) { return false }
-    expect counted(sketch.source(0, 31), method) fails Refusal { cause: :mistake, .. }
+    expect counted(sketch.source(0, 31), method, max_steps) fails Refusal { cause: :mistake, .. }
     return false
   }
 
   if sketch.item_count > 0 {
     items = List.filled_by(sketch.item_count, item => item)
-    check_count(counted(sketch.source(0, 0), method), answer, orders(items))
+    check_count(counted(sketch.source(0, 0), method, max_steps), answer, orders(items))
     return true
   }
 
   results = answer.chances.keys().map(outcome => outcome[0]).sorted()
   (first, last) = (results[0], results[results.size - 1])
   outcomes: List<List<Int>> = List.filled_by(last - first + 1, at => [first + at])
-  check_count(counted(sketch.source(first, last), method), answer, outcomes)
-  expect counted(sketch.source(first, last - 1), method) fails Refusal { cause: :mistake, .. }
+  check_count(counted(sketch.source(first, last), method, max_steps), answer, outcomes)
+  without_last = sketch.source(first, last - 1)
+  expect counted(without_last, method, max_steps) fails Refusal { cause: :mistake, .. }
   true
 }
 

@@ -1,25 +1,24 @@
+import ./helpers { from_i128 }
+
 // These values are on both sides of the ends of an Int, where a Number changes its form.
 fn edges() -> List<i128> {
   top = i128(Int.max_value())
   [0, 1, -1, 6, -7, 1 << 32, top - 1, top, top + 1, -top, -top - 1, -top - 2]
 }
 
-fn exact(n: i128) -> Number {
-  Number.parse("{n}", 10) else panic("an i128 prints as digits")
-}
-
 test "arithmetic agrees with i128" {
   a = each(edges())
   b = each(edges())
-  expect exact(a).add(exact(b)) == exact(a + b)
-  expect exact(a).sub(exact(b)) == exact(a - b)
-  expect exact(a).mul(exact(b)) == exact(a * b)
-  expect exact(a).bit_and(exact(b)) == exact(a & b)
-  expect exact(a).is_below(exact(b)) == (a < b)
-  expect "{exact(a).abs()}" == "{a.abs()}"
+  expect from_i128(a).add(from_i128(b)) == from_i128(a + b)
+  expect from_i128(a).sub(from_i128(b)) == from_i128(a - b)
+  expect from_i128(a).mul(from_i128(b)) == from_i128(a * b)
+  expect from_i128(a).bit_and(from_i128(b)) == from_i128(a & b)
+  expect from_i128(a).is_below(from_i128(b)) == (a < b)
+  expect "{from_i128(a).abs()}" == "{a.abs()}"
   if b > 0 {
-    expect exact(a).div_mod(exact(b)) == (exact(a.floor_div(b)), exact(a.floor_mod(b)))
-    expect exact(a).ceil_div(exact(b)) == exact(-(-a).floor_div(b))
+    expect from_i128(a).div_mod(from_i128(b))
+      == (from_i128(a.floor_div(b)), from_i128(a.floor_mod(b)))
+    expect from_i128(a).ceil_div(from_i128(b)) == from_i128(-(-a).floor_div(b))
   }
 }
 

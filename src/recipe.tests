@@ -1,9 +1,5 @@
+import ./helpers { complaint }
 import ./number { Number }
-
-fn complaint(source: Str) -> Text {
-  _ = parse(source) catch e { return "{e}" }
-  "none"
-}
 
 test "statements keep their lines, whatever the line endings" {
   recipe = parse("# A die\r\nconst n = 6\r\nresults 1 to n\r\n\r\nx = bits(3); return x")
@@ -21,20 +17,21 @@ test "`else if` is a branch inside an `else`" {
 }
 
 test "a mistake names its line" {
-  expect complaint("")
+  expect complaint(parse, "")
     == "line 1: expected `results FIRST to LAST` or `shuffle COUNT`, but found the end of the recipe"
-  expect complaint("results 0 to 1\nreturn 1 2")
+  expect complaint(parse, "results 0 to 1\nreturn 1 2")
     == "line 2: expected the end of the line, but found `2`"
-  expect complaint("results 0 to 1\nif 1 \{\n")
+  expect complaint(parse, "results 0 to 1\nif 1 \{\n")
     == "line 2: expected `}`, but found the end of the recipe"
-  expect complaint("results 0 to 1\n}") == "line 2: expected a statement, but found `}`"
-  expect complaint("results 0 to 1\nbits = 3") == "line 2: expected a statement, but found `bits`"
-  expect complaint("results 0 to 1\n{"if 1 \{".repeat(5000)}")
+  expect complaint(parse, "results 0 to 1\n}") == "line 2: expected a statement, but found `}`"
+  expect complaint(parse, "results 0 to 1\nbits = 3")
+    == "line 2: expected a statement, but found `bits`"
+  expect complaint(parse, "results 0 to 1\n{"if 1 \{".repeat(5000)}")
     == "line 2: this is nested too deeply"
 }
 
 test "a capped loop has to have a fallback" {
-  expect complaint("results 0 to 1\ntry 3 times \{ reject }\n")
+  expect complaint(parse, "results 0 to 1\ntry 3 times \{ reject }\n")
     == "line 2: expected `fallback`, for when every try is rejected, but found the end of the line"
 }
 
@@ -64,5 +61,5 @@ test "whatever may show as a line of its own is read as one, or the recipe is re
 }
 
 test "a comment can hold other text, and end with a spare CR" {
-  expect complaint("shuffle 2 # ^ é\t…\r\r\nswap 0, 1 # last\r") == "none"
+  expect complaint(parse, "shuffle 2 # ^ é\t…\r\r\nswap 0, 1 # last\r") == "none"
 }

@@ -3,10 +3,8 @@
 // behind one result.
 import big { Integer }
 import random
-import ./budget { Budget }
-import ./compiler
-import ./counter
 import ./fraction { Fraction }
+import ./helpers { counted }
 import ./odds { Odds }
 import ./ratio { Ratio, divided, integer_of, number_of, ratio_of, rounded_up, two_to, whole }
 
@@ -149,7 +147,7 @@ fn Helper.probes(self, odds: Odds, edit rng: random.Rng) -> List<Integer> {
 fn check_helper(seed: Int, technique: Technique) {
   var rng = random.new(seed)
   helper = some_helper(edit rng, technique)
-  count = counter.count(compiler.compile(helper.source()), :intervals, Budget(1_000_000))
+  count = counted(helper.source(), :intervals, 1_000_000)
   odds = count.odds
   for result in helper.probes(odds, edit rng) {
     chance = ratio_of(Fraction(odds.weight_of(number_of(result)), odds.total))

@@ -1,7 +1,4 @@
-fn complaint(text: Str) -> Text {
-  _ = parse_value(text) catch e { return "{e}" }
-  "none"
-}
+import ./helpers { complaint }
 
 test "a value is a constant expression" {
   (text, expected) = each(
@@ -21,13 +18,14 @@ test "a malformed value is a mistake" {
 
 test "a value has no name and no draw, even one that's skipped" {
   text = each("n", "1 or n", "bit_length(n)", "bits(0)", "0 and bits(1)")
-  expect complaint(text) == "--for: `{text}`: a value can't use a name or draw bits"
+  expect complaint(parse_value, text) == "--for: `{text}`: a value can't use a name or draw bits"
 }
 
 test "a value has a recipe's limits, but no line" {
-  expect complaint("1 2") == "--for: `1 2`: expected an operator, but found `2`"
+  expect complaint(parse_value, "1 2") == "--for: `1 2`: expected an operator, but found `2`"
   expect parse_value("2**16384") fails Refusal { cause: :too_large, .. }
-  expect complaint(each("(", "-", "0+", "0 and ").repeat(5000) + "1").ends_with("nested too deeply")
+  expect complaint(parse_value, each("(", "-", "0+", "0 and ").repeat(5000) + "1")
+    .ends_with("nested too deeply")
 }
 
 test "values are taken once each, in rising order" (first: i8, ranges: List<(i8, u8)>) {

@@ -1,17 +1,13 @@
 // Recipes that are too wide to enumerate, with answers that were worked out in other ways.
-import ./budget { Budget }
-import ./compiler
-import ./counter { Count }
+import ./helpers { complaint, counted }
 import ./number
 
 // The budget is small, so that these fail if they stop being counted in closed form.
-fn counted(source: Str) -> Count {
-  counter.count(compiler.compile(source), :intervals, Budget(1_000_000))
-}
+const max_steps = 1_000_000
 
 // Returns the highest and the lowest weight, each with how many results have it.
 fn extremes(source: Str) -> Text {
-  odds = counted(source).odds
+  odds = counted(source, :intervals, max_steps).odds
   (high, low) = (odds.highest_weight(), odds.lowest_weight())
   if odds.is_uniform() { return "all {high}" }
   "{odds.count_with(high)} of {high}, {odds.count_with(low)} of {low}"
@@ -58,27 +54,26 @@ test "a quotient can be divided again, as in Java's nextInt" {
     return r
     """
   expect extremes(source) == "all 262144"
-  expect counted(source).expected_bits.describe() == "51539607552/1000000007 (about 51.5396)"
+  expect counted(source, :intervals, max_steps).expected_bits.describe()
+    == "51539607552/1000000007 (about 51.5396)"
 }
 
 test "wide draws can drive a shuffle" {
   swaps = "shuffle 5; for i from 4 down to 1 \{ try forever \{ x = bits(32); reject if"
-  expect counted("{swaps} x < 2 ** 32 % (i + 1) }; swap i, x % (i + 1) }").odds.is_uniform()
-  expect not counted("{swaps} 0 }; swap i, x % (i + 1) }").odds.is_uniform()
+  fair = "{swaps} x < 2 ** 32 % (i + 1) }; swap i, x % (i + 1) }"
+  expect counted(fair, :intervals, max_steps).odds.is_uniform()
+  expect not counted("{swaps} 0 }; swap i, x % (i + 1) }", :intervals, max_steps).odds.is_uniform()
 }
 
 test "a fault on one input of a wide draw is found" {
-  _ = counted("results 0 to 5; return bits(64) / (2 ** 64 / 6)") catch e {
-    expect "{e}" == "line 1: this can return 6, but the results are 0 to 5"
-    return
-  }
-
-  expect false
+  source = "results 0 to 5; return bits(64) / (2 ** 64 / 6)"
+  expect complaint(text => counted(text, :intervals, max_steps), source)
+    == "line 1: this can return 6, but the results are 0 to 5"
 }
 
 test "results with unlike periods add up" {
   source = "results 0 to 6 * 2 ** 40 - 1; if bits(1) \{ return bits(41) * 3 }; return bits(40) * 2"
-  odds = counted(source).odds
+  odds = counted(source, :intervals, max_steps).odds
   expect [0, 1, 2, 3, 6, 1 << 41].map(n => "{odds.weight_of(number.Number(n))}")
     == ["3", "0", "2", "1", "3", "0"]
 }
