@@ -5,8 +5,8 @@ import sim
 import tasks
 import ./choice
 import ./compiler
-import ./generator { some_sketch }
-import ./ratio { Ratio, integer_of }
+import ./models/generator { some_sketch }
+import ./models/rational { Rational, integer_of }
 import ./report
 import ./sweep_report
 
@@ -50,9 +50,9 @@ fn is_less(a: Str, b: Str) -> Bool {
   read_fraction(a).is_below(read_fraction(b))
 }
 
-fn read_fraction(described: Str) -> Ratio {
+fn read_fraction(described: Str) -> Rational {
   (numerator, denominator) = described.cut(' ').0.cut('/')
-  Ratio(integer_of(numerator), integer_of(denominator else "1"))
+  Rational(integer_of(numerator), integer_of(denominator else "1"))
 }
 
 fn worst(reports: Map<Int, Text>, label: Str) -> Text {

@@ -1,12 +1,12 @@
 // Compares the counter with a slow model, which runs a made-up recipe on every string of bits. The
 // model has its own syntax tree and its own arithmetic, and calls none of the program's code.
 import random
-import ./compiler
-import ./counter { Count, Method }
-import ./fraction { Fraction }
-import ./helpers { counted, from_i128 }
-import ./number { Number }
-import ./refusal { Refusal }
+import ../compiler
+import ../counter { Count, Method }
+import ../fraction { Fraction }
+import ../helpers { counted, from_i128 }
+import ../number { Number }
+import ../refusal { Refusal }
 
 const max_steps = 5_000_000
 

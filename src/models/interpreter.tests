@@ -1,7 +1,7 @@
 // A slow model of the whole notation, which follows every way that a recipe's draws can fall. It
 // calls none of the program's code, and doesn't take a loop's attempts to be independent.
 import big { Integer }
-import ./ratio { Ratio, divided, rounded_up, two_to, whole }
+import ./rational { Rational, divided, rounded_up, two_to, whole }
 import ./syntax { Formula, Sketch, Step, WideDraw, literal }
 
 // Some input gets no result.
@@ -13,21 +13,21 @@ pub type TooLong {}
 const max_steps = 10_000
 
 // The chance of each outcome. A number is a list of one, and a shuffle's outcome is its order.
-pub data Answer { chances: Map<List<Int>, Ratio>, expected_bits: Ratio }
+pub data Answer { chances: Map<List<Int>, Rational>, expected_bits: Rational }
 
 type Status = running | rejected | returned(Int)
 
 // The variables are in the order of their names.
 data World { variables: List<(Text, Integer)> = [], items: List<Int>, status: Status = :running }
 
-type Worlds = Map<World, Ratio>
+type Worlds = Map<World, Rational>
 
-type Interpreter { expected_bits: Ratio = Ratio(whole(0)), steps_taken: Int = 0 }
+type Interpreter { expected_bits: Rational = Rational(whole(0)), steps_taken: Int = 0 }
 
 pub fn interpret(sketch: Sketch) -> Answer {
-  var interpreter = Interpreter {}, chances = Map<List<Int>, Ratio>()
+  var interpreter = Interpreter {}, chances = Map<List<Int>, Rational>()
   start = World { items: List.filled_by(sketch.item_count, item => item) }
-  for world, chance in interpreter.block(sketch.steps, only(start, Ratio(whole(1)))) {
+  for world, chance in interpreter.block(sketch.steps, only(start, Rational(whole(1)))) {
     outcome: List<Int> = if world.status is :returned(result) { [result] } else { world.items }
     if outcome.is_empty() { fail Fault {} }
     add(edit chances, outcome, chance)
@@ -36,9 +36,9 @@ pub fn interpret(sketch: Sketch) -> Answer {
   Answer { chances, expected_bits: interpreter.expected_bits }
 }
 
-fn only(world: World, chance: Ratio) -> Worlds { Map.of_pairs([(world, chance)]) }
+fn only(world: World, chance: Rational) -> Worlds { Map.of_pairs([(world, chance)]) }
 
-fn add<K: Key + Copy>(edit chances: Map<K, Ratio>, take key: K, chance: Ratio) {
+fn add<K: Key + Copy>(edit chances: Map<K, Rational>, take key: K, chance: Rational) {
   sum = if chances.get(key) is some(known) { known.add(chance) } else { chance }
   chances[key] = sum
 }
@@ -68,7 +68,7 @@ fn Interpreter.block(edit self, steps: [Step], take worlds: Worlds) -> Worlds {
   worlds
 }
 
-fn Interpreter.step(edit self, step: Step, world: World, chance: Ratio) -> Worlds {
+fn Interpreter.step(edit self, step: Step, world: World, chance: Rational) -> Worlds {
   @steps_taken += 1
   if @steps_taken > max_steps { fail TooLong {} }
   var next = Worlds()
@@ -131,7 +131,7 @@ fn Interpreter.capped(
   steps: [Step],
   fallback: [Step],
   world: World,
-  chance: Ratio,
+  chance: Rational,
 ) -> Worlds {
   var trying = only(world, chance), done = Worlds()
   for _ in 0..tries { @attempt(steps, edit trying, edit done) }
@@ -141,8 +141,8 @@ fn Interpreter.capped(
 
 // A trial shows which variables a rejected attempt can change, and those are erased. Reading one is
 // then a fault, so if there's none, every attempt has the same odds.
-fn Interpreter.uncapped(edit self, steps: [Step], world: World, chance: Ratio) -> Worlds {
-  var rejected = only(world, Ratio(whole(1))), accepted = Worlds()
+fn Interpreter.uncapped(edit self, steps: [Step], world: World, chance: Rational) -> Worlds {
+  var rejected = only(world, Rational(whole(1))), accepted = Worlds()
   var start = copy world, bits_before = copy @expected_bits
   @attempt(steps, edit rejected, edit accepted)
   @expected_bits = bits_before
@@ -153,7 +153,7 @@ fn Interpreter.uncapped(edit self, steps: [Step], world: World, chance: Ratio) -
     }
   }
 
-  var passing = Ratio(whole(0))
+  var passing = Rational(whole(0))
   for _, share in accepted { passing = passing.add(share) }
   if accepted.is_empty() { fail Fault {} }
 
@@ -167,8 +167,8 @@ fn Interpreter.truths(
   edit self,
   formula: Formula,
   world: World,
-  chance: Ratio,
-) -> Map<Integer, Ratio> {
+  chance: Rational,
+) -> Map<Integer, Rational> {
   @values(:binary("!=", formula, literal(0)), world, chance)
 }
 
@@ -177,21 +177,21 @@ fn Interpreter.values(
   edit self,
   formula: Formula,
   world: World,
-  chance: Ratio,
-) -> Map<Integer, Ratio> {
-  var found = Map<Integer, Ratio>()
+  chance: Rational,
+) -> Map<Integer, Rational> {
+  var found = Map<Integer, Rational>()
   match formula {
     :literal(n) => add(edit found, n, chance)
     :name(name) => add(edit found, world.get(name) else fail Fault {}, chance)
     :draw(width) => {
-      @expected_bits = @expected_bits.add(chance.mul(Ratio(whole(width))))
-      share = chance.div(Ratio(two_to(width)))
+      @expected_bits = @expected_bits.add(chance.mul(Rational(whole(width))))
+      share = chance.div(Rational(two_to(width)))
       for n in 0..(1 << width) { add(edit found, whole(n), share) }
     }
     :wide(draw) => {
-      @expected_bits = @expected_bits.add(chance.mul(Ratio(whole(draw.width))))
+      @expected_bits = @expected_bits.add(chance.mul(Rational(whole(draw.width))))
       for n in 0..draw.bound {
-        share = Ratio(inputs_behind(draw, n), two_to(draw.width))
+        share = Rational(inputs_behind(draw, n), two_to(draw.width))
         if not share.numerator.is_zero() { add(edit found, whole(n), chance.mul(share)) }
       }
     }

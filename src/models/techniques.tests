@@ -3,10 +3,12 @@
 // behind one result.
 import big { Integer }
 import random
-import ./fraction { Fraction }
-import ./helpers { counted }
-import ./odds { Odds }
-import ./ratio { Ratio, divided, integer_of, number_of, ratio_of, rounded_up, two_to, whole }
+import ../fraction { Fraction }
+import ../helpers { counted }
+import ../odds { Odds }
+import ./rational {
+  Rational, divided, integer_of, number_of, rational_of, rounded_up, two_to, whole,
+}
 
 type Technique = openbsd | upper_limit | java | lemire | buckets | mask | top_bits
 
@@ -98,19 +100,20 @@ fn Helper.fallback_inputs(self, fallback: Fallback, result: Integer) -> Integer 
 }
 
 // Returns the chance of a result, and the expected bits.
-fn Helper.odds_of(self, result: Integer) -> (Ratio, Ratio) {
+fn Helper.odds_of(self, result: Integer) -> (Rational, Rational) {
   (accepted, inputs) = @accepted(result)
-  (all, width) = (@all(), Ratio(whole(@width)))
-  (tries, fallback) = @cap else return (Ratio(inputs, accepted), width.mul(Ratio(all, accepted)))
-  var chance = Ratio(whole(0)), bits = Ratio(whole(0)), reached = Ratio(whole(1))
+  (all, width) = (@all(), Rational(whole(@width)))
+  (tries, fallback) =
+    @cap else return (Rational(inputs, accepted), width.mul(Rational(all, accepted)))
+  var chance = Rational(whole(0)), bits = Rational(whole(0)), reached = Rational(whole(1))
   for _ in 0..tries {
-    chance = chance.add(reached.mul(Ratio(inputs, all)))
+    chance = chance.add(reached.mul(Rational(inputs, all)))
     bits = bits.add(reached.mul(width))
-    reached = reached.mul(Ratio(all.sub(accepted), all))
+    reached = reached.mul(Rational(all.sub(accepted), all))
   }
 
   if fallback != :zero { bits = bits.add(reached.mul(width)) }
-  (chance.add(reached.mul(Ratio(@fallback_inputs(fallback, result), all))), bits)
+  (chance.add(reached.mul(Rational(@fallback_inputs(fallback, result), all))), bits)
 }
 
 fn below(edit rng: random.Rng, bound: Integer) -> Integer {
@@ -150,8 +153,8 @@ fn check_helper(seed: Int, technique: Technique) {
   count = counted(helper.source(), :intervals, 1_000_000)
   odds = count.odds
   for result in helper.probes(odds, edit rng) {
-    chance = ratio_of(Fraction(odds.weight_of(number_of(result)), odds.total))
-    expect (chance, ratio_of(count.expected_bits)) == helper.odds_of(result)
+    chance = rational_of(Fraction(odds.weight_of(number_of(result)), odds.total))
+    expect (chance, rational_of(count.expected_bits)) == helper.odds_of(result)
   }
 
   if helper.slip == 0 and helper.cap is none { expect odds.is_uniform() }

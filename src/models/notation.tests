@@ -1,13 +1,13 @@
 // Compares the counter with the interpreter, on made-up recipes that use all of the notation.
-import ./compiler
-import ./counter { Count, Method }
-import ./fraction { Fraction }
+import ../compiler
+import ../counter { Count, Method }
+import ../fraction { Fraction }
 import ./generator { some_sketch }
-import ./helpers { counted }
+import ../helpers { counted }
 import ./interpreter { Answer, Fault, TooLong, interpret }
-import ./number { Number }
-import ./ratio { Ratio, ratio_of, whole }
-import ./refusal { Refusal }
+import ../number { Number }
+import ./rational { Rational, rational_of, whole }
+import ../refusal { Refusal }
 import ./syntax { Sketch }
 
 const max_steps = 20_000_000
@@ -19,12 +19,12 @@ fn orders(items: [Int]) -> List<List<Int>> {
 }
 
 fn check_count(count: Count, answer: Answer, outcomes: [List<Int>]) {
-  expect ratio_of(count.expected_bits) == answer.expected_bits
+  expect rational_of(count.expected_bits) == answer.expected_bits
   odds = count.odds
   for at, outcome in outcomes {
     weight = odds.weight_of(odds.results.first.add(Number(at)))
-    expect ratio_of(Fraction(weight, odds.total))
-      == (answer.chances.get(outcome) else Ratio(whole(0)))
+    expect rational_of(Fraction(weight, odds.total))
+      == (answer.chances.get(outcome) else Rational(whole(0)))
   }
 }
 

@@ -1,8 +1,8 @@
 // Codes that are put together a digit at a time. README.md says that the default budget covers
 // about a million results, so these are counted with their share of it, and checked digit by digit.
-import ./budget { default_steps }
-import ./helpers { counted }
-import ./number { Number, one, power_of_two }
+import ../budget { default_steps }
+import ../helpers { counted }
+import ../number { Number, one, power_of_two }
 
 // Each digit is the remainder of a draw of `width` bits.
 data Code { base: Int, length: Int, width: Int }

@@ -1,10 +1,10 @@
 // Fractions for the tests' models, which share no arithmetic with the program's own.
 import big { Integer }
-import ./fraction { Fraction }
-import ./number { Number }
+import ../fraction { Fraction }
+import ../number { Number }
 
 // It's always in lowest terms, so `==` compares values.
-pub type Ratio { pub readonly numerator: Integer, pub readonly denominator: Integer }
+pub type Rational { pub readonly numerator: Integer, pub readonly denominator: Integer }
 
 pub fn whole(n: Int) -> Integer { Integer.from_int(n) }
 
@@ -20,27 +20,29 @@ pub fn rounded_up(dividend: Integer, divisor: Integer) -> Integer {
   divided(dividend.neg(), divisor).0.neg()
 }
 
-pub fn Ratio.new(numerator: Integer, denominator: Integer = whole(1)) -> Ratio {
+pub fn Rational.new(numerator: Integer, denominator: Integer = whole(1)) -> Rational {
   common = numerator.magnitude.gcd(denominator.magnitude).to_integer()
-  Ratio { numerator: divided(numerator, common).0, denominator: divided(denominator, common).0 }
+  Rational { numerator: divided(numerator, common).0, denominator: divided(denominator, common).0 }
 }
 
-pub fn Ratio.add(self, other: Ratio) -> Ratio {
+pub fn Rational.add(self, other: Rational) -> Rational {
   sum = @numerator.mul(other.denominator).add(other.numerator.mul(@denominator))
-  Ratio(sum, @denominator.mul(other.denominator))
+  Rational(sum, @denominator.mul(other.denominator))
 }
 
-pub fn Ratio.sub(self, other: Ratio) -> Ratio { @add(other.mul(Ratio(whole(-1)))) }
+pub fn Rational.sub(self, other: Rational) -> Rational { @add(other.mul(Rational(whole(-1)))) }
 
-pub fn Ratio.mul(self, other: Ratio) -> Ratio {
-  Ratio(@numerator.mul(other.numerator), @denominator.mul(other.denominator))
+pub fn Rational.mul(self, other: Rational) -> Rational {
+  Rational(@numerator.mul(other.numerator), @denominator.mul(other.denominator))
 }
 
-pub fn Ratio.div(self, other: Ratio) -> Ratio { @mul(Ratio(other.denominator, other.numerator)) }
+pub fn Rational.div(self, other: Rational) -> Rational {
+  @mul(Rational(other.denominator, other.numerator))
+}
 
-pub fn Ratio.is_below(self, other: Ratio) -> Bool { @sub(other).numerator.negative }
+pub fn Rational.is_below(self, other: Rational) -> Bool { @sub(other).numerator.negative }
 
-pub Ratio is Shown {
+pub Rational is Shown {
   fn text(self) -> Text {
     if @denominator == whole(1) { "{@numerator}" } else { "{@numerator}/{@denominator}" }
   }
@@ -55,12 +57,12 @@ pub fn number_of(n: Integer) -> Number {
   Number.parse("{n}", 10) else panic("an Integer prints as digits")
 }
 
-pub fn ratio_of(given: Fraction) -> Ratio {
-  Ratio(integer_of("{given.numerator}"), integer_of("{given.denominator}"))
+pub fn rational_of(given: Fraction) -> Rational {
+  Rational(integer_of("{given.numerator}"), integer_of("{given.denominator}"))
 }
 
-test "a ratio is kept in lowest terms" {
-  (half, third) = (Ratio(whole(4), whole(8)), Ratio(whole(1), whole(3)))
+test "a rational is kept in lowest terms" {
+  (half, third) = (Rational(whole(4), whole(8)), Rational(whole(1), whole(3)))
   expect "{half.add(third)} {third.sub(half)} {half.mul(third)} {half.div(third)}"
     == "5/6 -1/6 1/6 3/2"
   expect "{half.add(half)} {half.sub(half)}" == "1 0"

@@ -1,6 +1,6 @@
 // A syntax tree for recipes that tests make up, which is written out as README.md describes.
 import big { Integer }
-import ./ratio { whole }
+import ./rational { whole }
 
 pub type Formula =
   | literal(Integer)
