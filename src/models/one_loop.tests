@@ -1,31 +1,30 @@
-// Compares the counter with a slow model, which runs a made-up recipe on every string of bits. The
-// model has its own syntax tree and its own arithmetic, and calls none of the program's code.
+// Compares the counter with a slow model, which runs a made-up recipe of one loop on every string
+// of bits. The model has its own syntax tree and its own arithmetic, and calls none of the
+// program's code.
 import random
-import ../compiler
 import ../counter { Count, Method }
 import ../fraction { Fraction }
 import ../helpers { counted, from_i128 }
-import ../number { Number }
 import ../refusal { Refusal }
 
 const max_steps = 5_000_000
 
-type Formula = x | y | shared | constant(Int) | operation(Text, Formula, Formula)
+type Calculation = x | y | shared | constant(Int) | operation(Text, Calculation, Calculation)
 
 // The recipe draws x and y, sets `shared`, and rejects on `rejection`. If `draws_y_once`, y is
 // drawn before the loop, which is then a capped one.
-data Sketch {
+data LoopRecipe {
   x_bits: Size,
   y_bits: Size,
   draws_y_once: Bool,
   tries: Size?,
-  shared: Formula,
-  rejection: Formula,
-  result: Formula,
-  fallback: Formula,
+  shared: Calculation,
+  rejection: Calculation,
+  result: Calculation,
+  fallback: Calculation,
 }
 
-fn Formula.text(self) -> Text {
+fn Calculation.text(self) -> Text {
   match self {
     :x => "x"
     :y => "y"
@@ -35,7 +34,7 @@ fn Formula.text(self) -> Text {
   }
 }
 
-fn Sketch.source(self, first: i128, last: i128) -> Text {
+fn LoopRecipe.source(self, first: i128, last: i128) -> Text {
   draw_y = "y = bits({@y_bits})"
   attempt = """
     \{
@@ -54,8 +53,8 @@ fn Sketch.source(self, first: i128, last: i128) -> Text {
   "results {first} to {last}\n{before}\n{retry}\nreturn {@result.text()}"
 }
 
-// Returns none if the formula goes wrong.
-fn Formula.value(self, x: i128, y: i128, shared: i128) -> i128? {
+// Returns none if the calculation goes wrong.
+fn Calculation.value(self, x: i128, y: i128, shared: i128) -> i128? {
   match self {
     :x => x
     :y => y
@@ -95,14 +94,14 @@ fn operate(symbol: Str, a: i128, b: i128) -> i128? {
 }
 
 // How many strings of bits gave each result, and how many bits were read for all of them.
-data Tallies { inputs: Map<i128, Int> = Map(), bits_read: Int = 0 }
+data Census { inputs: Map<i128, Int> = Map(), bits_read: Int = 0 }
 
 // Returns none if the recipe goes wrong on some input, or never ends. An uncapped loop gets one
 // attempt, and the strings that it rejects give no result.
-fn Sketch.run_on_every_input(self) -> Tallies? {
+fn LoopRecipe.run_on_every_input(self) -> Census? {
   tries = @tries else 1
   length = tries * @x_bits + (if @draws_y_once { 1 } else { tries }) * @y_bits
-  var tallies = Tallies {}
+  var census = Census {}
   for string in 0..(1 << length) {
     var used = 0, y = 0
     for attempt in 1..=tries {
@@ -115,24 +114,24 @@ fn Sketch.run_on_every_input(self) -> Tallies? {
 
       shared = try @shared.value(x, y, 0)
       if try @rejection.value(x, y, shared) == 0 {
-        tallies.inputs.increment(try @result.value(x, y, shared))
+        census.inputs.increment(try @result.value(x, y, shared))
         break
       }
 
-      if attempt == @tries { tallies.inputs.increment(try @fallback.value(x, y, shared)) }
+      if attempt == @tries { census.inputs.increment(try @fallback.value(x, y, shared)) }
     }
 
-    tallies.bits_read += used
+    census.bits_read += used
   }
 
-  if tallies.inputs.is_empty() { none } else { tallies }
+  if census.inputs.is_empty() { none } else { census }
 }
 
 fn pick(edit rng: random.Rng, symbols: Str) -> Text {
   rng.choice(symbols.words().list()) else panic("there are symbols")
 }
 
-fn some_constant(edit rng: random.Rng) -> Formula {
+fn some_constant(edit rng: random.Rng) -> Calculation {
   :constant(match rng.below(8) {
     0 => 1 << rng.below(10)
     1 => (2 << rng.below(9)) - 1
@@ -143,35 +142,35 @@ fn some_constant(edit rng: random.Rng) -> Formula {
 }
 
 // Most operations have a constant on their right, as in real recipes.
-fn some_formula(edit rng: random.Rng, depth: Int, leaves: [Formula]) -> Formula {
+fn some_calculation(edit rng: random.Rng, depth: Int, leaves: [Calculation]) -> Calculation {
   if depth == 0 or rng.below(8) == 0 { return leaves[rng.below(leaves.size)] }
-  left = some_formula(edit rng, depth - 1, leaves)
+  left = some_calculation(edit rng, depth - 1, leaves)
   match rng.below(16) {
     0..=6 => :operation(pick(edit rng, "* * / / % % % & + -"), left, some_constant(edit rng))
     7 | 8 => :operation(pick(edit rng, ">> >> <<"), left, :constant(rng.below(9)))
     9 => :operation(pick(edit rng, "& | xor * +"), left, :constant(rng.between(-40, 40)))
     10 => :operation(pick(edit rng, "- - & | / %"), some_constant(edit rng), left)
     11 => {
-      high = Formula.operation("<<", left, :constant(rng.between(1, 5)))
-      :operation(pick(edit rng, "| + xor"), high, some_formula(edit rng, depth - 1, leaves))
+      high = Calculation.operation("<<", left, :constant(rng.between(1, 5)))
+      :operation(pick(edit rng, "| + xor"), high, some_calculation(edit rng, depth - 1, leaves))
     }
     else => {
       symbol = pick(edit rng, "+ + + - - * & | xor < %")
-      :operation(symbol, left, some_formula(edit rng, depth - 1, leaves))
+      :operation(symbol, left, some_calculation(edit rng, depth - 1, leaves))
     }
   }
 }
 
-fn some_condition(edit rng: random.Rng, leaves: [Formula]) -> Formula {
+fn some_condition(edit rng: random.Rng, leaves: [Calculation]) -> Calculation {
   if rng.below(8) == 0 { return :constant(0) }
   if rng.below(5) == 0 {
     left = some_condition(edit rng, leaves)
     return :operation(pick(edit rng, "and or"), left, some_condition(edit rng, leaves))
   }
 
-  left = some_formula(edit rng, rng.below(3), leaves)
+  left = some_calculation(edit rng, rng.below(3), leaves)
   right = if rng.below(5) == 0 {
-    some_formula(edit rng, 1, leaves)
+    some_calculation(edit rng, 1, leaves)
   } else {
     some_constant(edit rng)
   }
@@ -179,22 +178,22 @@ fn some_condition(edit rng: random.Rng, leaves: [Formula]) -> Formula {
   :operation(pick(edit rng, "< < < <= > >= == !="), left, right)
 }
 
-fn some_sketch(seed: Int) -> Sketch {
+fn some_loop_recipe(seed: Int) -> LoopRecipe {
   var rng = random.new(seed)
   tries: Size? = if rng.below(2) == 0 { none } else { rng.between(1, 3) }
   room = 10 / (tries else 1)
   y_bits = if rng.below(2) == 0 { 0 } else { rng.below(room / 2 + 1) }
-  draws: List<Formula> = if y_bits == 0 { [:x] } else { [:x, :y] }
-  leaves: List<Formula> = draws + [:shared, :shared]
-  Sketch {
+  draws: List<Calculation> = if y_bits == 0 { [:x] } else { [:x, :y] }
+  leaves: List<Calculation> = draws + [:shared, :shared]
+  LoopRecipe {
     x_bits: room - y_bits - rng.below(2),
     y_bits,
     draws_y_once: tries is not none and rng.below(3) == 0,
     tries,
-    shared: some_formula(edit rng, rng.between(1, 2), draws),
+    shared: some_calculation(edit rng, rng.between(1, 2), draws),
     rejection: some_condition(edit rng, leaves),
-    result: some_formula(edit rng, rng.between(1, 2), leaves),
-    fallback: some_formula(edit rng, rng.below(3), leaves),
+    result: some_calculation(edit rng, rng.between(1, 2), leaves),
+    fallback: some_calculation(edit rng, rng.below(3), leaves),
   }
 }
 
@@ -202,7 +201,7 @@ fn Fraction.equals(self, numerator: i128, denominator: i128) -> Bool {
   @numerator.mul(from_i128(denominator)) == @denominator.mul(from_i128(numerator))
 }
 
-fn check_count(count: Count, model: Tallies, first: i128, last: i128) {
+fn check_against_census(count: Count, model: Census, first: i128, last: i128) {
   odds = count.odds
   total = model.inputs.values().sum()
   expect count.expected_bits.equals(model.bits_read, total)
@@ -238,7 +237,7 @@ fn check_count(count: Count, model: Tallies, first: i128, last: i128) {
   }
 }
 
-fn first_missing(model: Tallies, first: i128, last: i128) -> List<i128> {
+fn first_missing(model: Census, first: i128, last: i128) -> List<i128> {
   var found = List<i128>(), result = first
   while found.size < 4 and result <= last {
     if not model.inputs.has(result) { found.push(result) }
@@ -248,70 +247,32 @@ fn first_missing(model: Tallies, first: i128, last: i128) -> List<i128> {
   found
 }
 
-fn check_sketch(sketch: Sketch, method: Method) {
-  model = sketch.run_on_every_input() else {
-    expect counted(
-      sketch.source(-(i128(1) << 120), i128(1) << 120),
-      method,
-      max_steps,
-    ) fails Refusal { cause: :mistake, .. }
-
+fn check_loop_recipe(recipe: LoopRecipe, method: Method) {
+  model = recipe.run_on_every_input() else {
+    any_result = recipe.source(-(i128(1) << 120), i128(1) << 120)
+    expect counted(any_result, method, max_steps) fails Refusal { cause: :mistake, .. }
     return
   }
 
   first = model.inputs.keys().min() else 0
   last = model.inputs.keys().max() else 0
-  check_count(counted(sketch.source(first, last), method, max_steps), model, first, last)
+  check_against_census(counted(recipe.source(first, last), method, max_steps), model, first, last)
   if first < last {
-    expect counted(sketch.source(first + 1, last), method, max_steps) fails Refusal {
-      cause: :mistake,
-      ..,
-    }
-
-    expect counted(sketch.source(first, last - 1), method, max_steps) fails Refusal {
-      cause: :mistake,
-      ..,
+    for too_narrow in [recipe.source(first + 1, last), recipe.source(first, last - 1)] {
+      expect counted(too_narrow, method, max_steps) fails Refusal { cause: :mistake, .. }
     }
   }
 }
 
-test "counts agree with the model" (seed: Int, method: Method) {
+test "counts agree with running every input" (seed: Int, method: Method) {
   set_time_limit(120s)
-  check_sketch(some_sketch(seed), method)
+  check_loop_recipe(some_loop_recipe(seed), method)
 }
 
-test "counts agree with the model on a fixed thousand recipes" (method: Method) {
+test "counts agree with running every input on a fixed thousand recipes" (method: Method) {
   set_time_limit(120s)
   hundred = each(0..10)
-  for seed in hundred * 100..(hundred + 1) * 100 { check_sketch(some_sketch(seed), method) }
-}
-
-// One swap of a shuffle. It draws three bits, and picks a position below `bound` from them.
-data Swap { position: u8, bound: u8, multiplies: Bool }
-
-test "shuffles agree with the model" (swaps: List<Swap>, method: Method) {
-  var source = "shuffle 4\n", orders: List<List<Int>> = [[0, 1, 2, 3]]
-  for step in swaps.first_items(4) {
-    (position, bound) = (Int(step.position) % 4, Int(step.bound) % 4 + 1)
-    source.add(
-      "swap {position}, bits(3) {if step.multiplies { "* {bound} >> 3" } else { "% {bound}" }}\n"
-    )
-    orders = orders.flat_map(order => List.filled_by(8, drawn => {
-      var next = copy order
-      next.swap(position, if step.multiplies { drawn * bound / 8 } else { drawn % bound })
-      next
-    }))
-  }
-
-  var inputs = Map<Text, Int>()
-  for order in orders {
-    inputs.increment("[{order.map(item => "{item}").join(" ")}]")
-  }
-
-  odds = counted(source, method, max_steps).odds
-  expect odds.total == Number(orders.size)
-  for rank in 0..24 {
-    name = compiler.compile(source).outcomes.name_of(Number(rank))
-    expect odds.weight_of(Number(rank)) == Number(inputs.get(name) else 0)
+  for seed in hundred * 100..(hundred + 1) * 100 {
+    check_loop_recipe(some_loop_recipe(seed), method)
   }
 }
