@@ -1,50 +1,34 @@
 #!/bin/sh
-# Tests the output and exit codes of the built program, $PROGRAM. It runs in an empty folder.
-set -eu
+# Tests the output and exit codes of the built program.
+. "$(dirname "$0")/helpers.sh"
 
-# Runs a command, saves what it prints in the files out and err, and checks its exit code.
-expect_exit() {
-  expected_code=$1
-  shift
-  code=0
-  "$@" > out 2> err || code=$?
-  if [ "$code" != "$expected_code" ]; then
-    echo "$*: expected exit code $expected_code, but got $code: $(cat err)"
-    exit 1
-  fi
-}
-
-expect_text() {
-  grep -qF -- "$2" "$1" || { echo "expected '$2' in $1, but got: $(cat "$1")"; exit 1; }
-}
-
-echo 'results 0 to 5; return bits(8) % 6' > recipe
-expect_exit 1 "$PROGRAM" recipe
+given 'results 0 to 5; return bits(8) % 6'
+expect_exit 1 recipe
 expect_text out 'distance       1/192'
 
-expect_exit 2 "$PROGRAM" missing
+expect_exit 2 missing
 expect_text err 'no such file or folder'
 
 head -c 2000000 /dev/zero > long
-expect_exit 3 "$PROGRAM" long
+expect_exit 3 long
 expect_text err 'over a megabyte'
 
-expect_exit 0 "$PROGRAM" --help
+expect_exit 0 --help
 expect_text out usage
 expect_text out --keep-going
 
 examples=$(dirname "$0")/../examples
 for name in fisher-yates java lemire; do
-  expect_exit 0 "$PROGRAM" "$examples/$name.recipe"
+  expect_exit 0 "$examples/$name.recipe"
   expect_text out 'verdict        uniform'
 done
 
 for name in capped naive-shuffle remainder; do
-  expect_exit 1 "$PROGRAM" "$examples/$name.recipe"
+  expect_exit 1 "$examples/$name.recipe"
   expect_text out 'verdict        biased'
 done
 
-expect_exit 3 "$PROGRAM" "$examples/scrambled.recipe"
+expect_exit 3 "$examples/scrambled.recipe"
 expect_text err 'too large to count'
 
 # A listing that could never be held in memory starts at once.
@@ -55,5 +39,5 @@ expect_text out "$(printf '8\t1')"
 if [ -w /dev/full ]; then
   code=0
   "$PROGRAM" "$examples/lemire.recipe" > /dev/full 2> err || code=$?
-  [ "$code" = 4 ] || { echo "expected exit code 4 for lost output, but got $code"; exit 1; }
+  [ "$code" = 4 ] || fail "expected exit code 4 for lost output, but got $code"
 fi
