@@ -15,6 +15,19 @@ given 'shuffle 9; for i from 8 down to 1 {
 expect_exit 0 - < recipe
 expect_text out 'chance 1/362880'
 
+# Loops with many tries make the weights long, so fewer items fit.
+given_capped_shuffle() {
+  given "shuffle $1; for i from $1 - 1 down to 1 {
+    try 100 times { x = bits(32); reject if x < 2 ** 32 % (i + 1) } fallback {}
+    swap i, x % (i + 1)
+  }"
+}
+
+given_capped_shuffle 7
+expect_exit 1 - < recipe
+given_capped_shuffle 8
+expect_exit 3 - < recipe
+
 # In a six-digit code from either width, the digits 6 to 9 have one input fewer than the others.
 for width in 8 32; do
   given "results 0 to 999999; x = 0; for i from 1 to 6 { x = x * 10 + bits($width) % 10 }; return x"
@@ -46,6 +59,12 @@ expect_text err 'too large to count'
 given 'results 0 to 1; return bits(64) < bits(64)'
 expect_exit 3 - < recipe
 expect_text err 'too large to count'
+
+# An attempt can only read a wide draw from before its loop once that has been reduced.
+given 'results 0 to 5; x = bits(32); try forever { y = bits(32); reject if y < x % 7 }; return y % 6'
+expect_exit 3 - < recipe
+given 'results 0 to 5; x = bits(32) % 7; try forever { y = bits(32); reject if y < x }; return y % 6'
+expect_exit 1 - < recipe
 
 # The longest expression that a recipe has room for mustn't overflow the stack.
 given "results 0 to 1; return 0$(yes +0 | head -n 500000 | tr -d '\n')"
