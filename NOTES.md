@@ -30,11 +30,11 @@ None.
 ### Limits
 - The limit on a count is in steps, and never in time, so a recipe gets the same answer on every machine.
 - Whatever `--max-steps` says, a recipe is too large if it has more than a megabyte of text, 256 items, 1,000 variables, or 20,000 operations or 200,000 parts once its `for` loops are unrolled. So is one with a constant or a draw of more than 16,384 bits, a shift or an exponent above 16,384, or with a capped loop that has more than 2^32 tries, or whose tries draw more than 262,144 bits in all before their last `reject`. One that works out a longer number from its draws may be counted by intervals, or refused.
-- Three kinds of wide recipe are refused as too large, as the owner has decided: a sum or a comparison of two wide draws, a second division of a wide product, and a pair of large bounded numbers joined into one, as in `bits(32) % 10 ** 6 * 10 ** 6 + bits(32) % 10 ** 6`.
+- A pair of large bounded numbers that are joined into one, as in `bits(32) % 10 ** 6 * 10 ** 6 + bits(32) % 10 ** 6`, is too large. The owner has accepted that, as well as README.md's limits on adding or comparing two wide draws, and on dividing a product twice.
 
 ### Reports
-- Up to six of the results that tie for most or least likely are named, the lowest first. A shuffle's orders are in dictionary order.
-- Fractions are printed in full and in lowest terms, however long they are. Weights aren't reduced. A decimal has six significant digits, and begins with "about" if it was rounded.
+- A shuffle's orders are named and listed in dictionary order.
+- Fractions are printed in full, however long they are. Weights aren't reduced. A decimal has six significant digits, and begins with "about" if it was rounded.
 - A reader that closes the output ends the program quietly, with 141.
 
 ### Sweeps
@@ -42,6 +42,7 @@ None.
 - `--for` allows spaces around NAME and within LIST. An empty item, a `#`, a line break, or a name or a draw that `and` or `or` would skip makes LIST malformed. A number of more than 16,384 bits is too large there, as in a recipe.
 - The recipe's syntax, NAME and every item of LIST are checked before the limit of 100,000 values.
 - A refusal for a value of `--for` begins with that value even if it's the only one.
-- A sweep gives its values as the longest runs of consecutive numbers, lowest first, with `...` for those after the sixth. Of the values that tie for worst it names the lowest, and `infinite` ties with itself.
+- A sweep gives its values as the longest runs of consecutive numbers, lowest first, with `...` for those after the sixth.
+- For the worst ratio, `infinite` ties with itself.
 - With `--keep-going`, the messages for refused values are printed once every value has been tried, just before the report.
 - A sweep without `--method` takes about as long as it would with the quicker one, apart from finding which that is, and finding the messages that it prints. Finding the quicker method can take all of one value's steps.
